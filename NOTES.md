@@ -1,0 +1,16 @@
+# Notes
+## Open questions about the spec
+- The spec doesn't say what becomes of an unreadable signal. Here it's lost for good: the towers
+  after it pass on a blot in its place, and nobody asks for it again.
+- "Three crows or fewer on each signal" is taken to mean at each tower, since every tower puts a
+  signal right before it passes it on.
+
+## What must always hold
+1. With three crows or fewer on each signal, the proclamation arrives letter for letter.
+2. Four crows on a signal are always noticed: it's reported as unreadable, and never misread.
+3. A tower reads only what its shutters show. It never changes more than three of them to get a
+   reading, however many crows there are.
+4. Crows on one signal never harm another.
+5. I can't roost more crows than I have, and none of my flock goes missing.
+6. Every day's forgery can be made with that day's flock.
+7. Checking every codeword against every jam of up to three shutters takes seconds at most.
