@@ -20,3 +20,39 @@ test "the codewords have the weights of the extended Golay code" {
   for signal in 0..4096 { counts.increment(encode(u32(signal)).count_ones()) }
   expect counts == Map.of_pairs([(0, 1), (8, 759), (12, 2576), (16, 759), (24, 1)])
 }
+
+// The plain version of `decode`, which compares the shutters with every codeword.
+fn plain_decode(seen: Shutters) -> Reading? {
+  for n in 0..4096 {
+    mended = plain_encode(u32(n)) ^ seen
+    if mended.count_ones() <= 3 { return Reading { signal: u32(n), mended } }
+  }
+
+  none
+}
+
+test "any shutters are read as a search of all the codewords would read them" (seen: Shutters) {
+  expect decode(seen) == plain_decode(seen)
+}
+
+test "every syndrome is trapped" {
+  for n in 0..2048 {
+    errors = trap(u32(n)).errors
+    expect errors.count_ones() <= 3 and remainder(errors) == u32(n)
+  }
+}
+
+test "only a pattern that's too wide for the check bits takes a trial flip" {
+  expect trap(remainder(0b100_0010_0001)) == Catch { turns: 0, trial: 0, errors: 0b100_0010_0001 }
+  expect trap(remainder(1 << 22)) == Catch { turns: 1, trial: 0, errors: 1 << 22 }
+
+  stubborn: Ring = (1 << 16) | (1 << 8) | 1
+  expect trap(remainder(stubborn)) == Catch { turns: 0, trial: 1 << 16, errors: stubborn }
+}
+
+test "three crows are put right, four are noticed and five fool the tower" {
+  shown = encode(0xabc)
+  expect decode(shown ^ 0x80_1001) == Reading { signal: 0xabc, mended: 0x80_1001 }
+  expect decode(shown ^ 0x80_1003) is none
+  expect decode(shown ^ 0x80_1007) is some(reading) and reading.signal != 0xabc
+}
