@@ -6,11 +6,12 @@
 part golay_proofs
 
 pub const shutter_count = 24
+pub const signal_count = 1 << 12
 pub const ring_size = 23
 pub const check_size = 11
 
 // The twelve bits that one signal carries.
-pub type Signal = u32 where it < 1 << 12
+pub type Signal = u32 where it < signal_count
 
 // A set of shutters, one to a bit: those that are shut, or those that are jammed.
 pub type Shutters = u32 where it < 1 << shutter_count
