@@ -1,0 +1,103 @@
+// One proclamation's passage along the chain of towers, and the crows that lie in wait for it.
+import ./golay { Shutters, Signal }
+
+// The towers are numbered from the palace, 0, to the town, which only reads.
+pub const town = 3
+pub type Tower = Int where 0 <= it <= town
+
+// Shutters are numbered as they're read, from the top left, which is a codeword's highest bit.
+pub type Shutter = Int where 0 <= it < golay.shutter_count
+
+// One signal of the proclamation, and the crows that will jam it when it's sent. It has no signal
+// once a tower has found it unreadable.
+pub data Slot { signal: Signal?, crows: Shutters = 0 }
+
+// The flock counts the crows that are roosting, as well as those that are free.
+pub type Round {
+  pub readonly slots: List<Slot>,
+  pub readonly tower: Tower,
+  pub readonly flock: Size,
+}
+  claim @slots.sum(slot => slot.crows.count_ones()) <= @flock
+
+pub table Refusal | message: Str {
+  no_crows        | "All your crows are taken. Call one back from a shutter first."
+  lost            | "That signal is lost, so there are no shutters to jam."
+  too_late        | "The proclamation has already reached the town."
+}
+
+pub fn Round.new(proclamation: [Signal], flock: Size) -> Round {
+  claim result.flock == flock and result.tower == 0 and result.slots.size == proclamation.size
+  claim every at, signal in proclamation { result.slots[at] == Slot { signal } }
+
+  Round { slots: proclamation.map(signal => Slot { signal }), tower: 0, flock }
+}
+
+pub fn bit_of(shutter: Shutter) -> Shutters { u32(1) << (golay.shutter_count - 1 - shutter) }
+
+pub fn Round.has_arrived(self) -> Bool { @tower == town }
+
+pub fn Round.free_crows(self) -> Size { @flock - @slots.sum(slot => slot.crows.count_ones()) }
+
+// Roosts a crow on a shutter, or calls back the one that's there.
+pub fn Round.toggle_crow(edit self, at: Size, shutter: Shutter) {
+  require at < @slots.size
+  claim @flock == old @flock and @tower == old @tower
+  claim if fails {
+    @slots == old @slots
+  } else {
+    @slots == (old @slots).with_item_at(at, (old @slots[at]).toggled(shutter))
+  }
+
+  if @has_arrived() { fail Refusal.too_late }
+  if @slots[at].signal is none { fail Refusal.lost }
+  changed = @slots[at].toggled(shutter)
+  if changed.crows.count_ones() - @slots[at].crows.count_ones() > @free_crows() {
+    fail Refusal.no_crows
+  }
+
+  @slots[at] = changed
+}
+
+fn Slot.toggled(self, shutter: Shutter) -> Slot {
+  Slot { signal: @signal, crows: @crows ^ bit_of(shutter) }
+}
+
+// Sends every signal to the next tower.
+pub fn Round.send(edit self) {
+  require not @has_arrived()
+  claim @tower == old @tower + 1 and @slots.size == old @slots.size
+  claim every at, slot in old @slots { @slots[at] == Slot { signal: slot.relayed() } }
+  claim every at, slot in old @slots {
+    if slot.crows.count_ones() <= 3 { @slots[at].signal == slot.signal }
+  }
+
+  claim every at, slot in old @slots {
+    if slot.crows.count_ones() == 4 { @slots[at].signal is none }
+  }
+
+  claim @flock == old @flock - (old @slots).sum(slot => slot.crows_spent())
+
+  @flock -= @slots.sum(slot => slot.crows_spent())
+  @slots = @slots.map(slot => Slot { signal: slot.relayed() })
+  @tower += 1
+}
+
+// What the next tower reads. It sees the shutters, and not the signal or the crows.
+pub fn Slot.relayed(self) -> Signal? {
+  claim if @crows.count_ones() <= 3 { result == @signal }
+  claim if @crows.count_ones() == 4 { result is none }
+
+  signal = try @signal
+  proof if @crows.count_ones() <= 3 { golay.three_crows_are_put_right(signal, @crows) }
+  proof if @crows.count_ones() == 4 { golay.four_crows_are_noticed(signal, @crows) }
+  golay.decode(golay.encode(signal) ^ @crows)?.signal
+}
+
+// Crows that did no harm fly home. The rest are chased off for the day.
+pub fn Slot.crows_spent(self) -> Size {
+  claim result <= @crows.count_ones()
+  claim if @crows.count_ones() <= 3 { result == 0 }
+
+  if @relayed() == @signal { 0 } else { @crows.count_ones() }
+}

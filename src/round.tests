@@ -1,0 +1,53 @@
+import ./alphabet
+
+fn round_of(text: Str, flock: Size) -> Round { Round.new(alphabet.to_signals(text), flock) }
+
+fn Round.text(self) -> Text { @slots.map(slot => alphabet.spell(slot.signal)).join("") }
+
+fn Round.roost(edit self, at: Size, shutters: [Shutter]) {
+  for shutter in shutters { @toggle_crow(at, shutter) }
+}
+
+test "three crows on every signal at every tower change nothing, and all fly home" (
+  signals: List<Signal>,
+  shutters: [Shutter; 9],
+) {
+  var round = Round.new(signals, 3 * signals.size)
+  for tower in 0..town {
+    for at in 0..signals.size { round.roost(at, shutters[3 * tower..3 * tower + 3]) }
+    round.send()
+  }
+
+  expect round.has_arrived() and round.free_crows() == 3 * signals.size
+  expect round.slots == signals.map(signal => Slot { signal })
+}
+
+test "four crows blot one signal for good" {
+  var round = round_of("ABCDEF", 9)
+  round.roost(1, [0, 7, 15, 23])
+  round.send()
+  expect round.text() == "AB▒▒EF" and round.flock == 5
+  expect round.toggle_crow(1, 0) fails :lost
+  round.send()
+  round.send()
+  expect round.text() == "AB▒▒EF"
+  expect round.toggle_crow(0, 0) fails :too_late
+}
+
+test "five crows fool a tower, which passes its mistake on" {
+  // Two spaces are all zeros, and " A" has shutters 11, 12, 16, 17, 18, 20, 22 and 23 shut.
+  var round = round_of("  ", 5)
+  round.roost(0, [11, 12, 16, 17, 18])
+  round.send()
+  round.send()
+  expect round.text() == " A" and round.flock == 0
+}
+
+test "a crow has to be called back before it can roost elsewhere" {
+  var round = round_of("ABCD", 2)
+  round.roost(0, [1, 2])
+  expect round.toggle_crow(1, 1) fails :no_crows
+  round.toggle_crow(0, 2)
+  round.toggle_crow(1, 1)
+  expect round.slots.map(slot => slot.crows) == [bit_of(1), bit_of(1)] and round.free_crows() == 0
+}
