@@ -12,30 +12,45 @@ pub type Shutter = Int where 0 <= it < golay.shutter_count
 // once a tower has found it unreadable.
 pub data Slot { signal: Signal?, crows: Shutters = 0 }
 
+// A net keeps crows off part of a tower, whose shutters are in four rows of six.
+pub table Net | shutters: Shutters            | title: Str {
+  bare        | 0                             | "no net"
+  left        | 0b110000_110000_110000_110000 | "left netted"
+  middle      | 0b001100_001100_001100_001100 | "middle netted"
+  right       | 0b000011_000011_000011_000011 | "right netted"
+  bottom      | 0b000000_000000_000000_111111 | "bottom netted"
+}
+
 // The flock counts the crows that are roosting, as well as those that are free.
 pub type Round {
   pub readonly slots: List<Slot>,
   pub readonly tower: Tower,
   pub readonly flock: Size,
+  nets: [Net; town],
 }
   claim @slots.sum(slot => slot.crows.count_ones()) <= @flock
 
 pub table Refusal | message: Str {
   no_crows        | "All your crows are taken. Call one back from a shutter first."
+  netted          | "No crow can get under that net. Another tower may be easier."
   lost            | "That signal is lost, so there are no shutters to jam."
   too_late        | "The proclamation has already reached the town."
 }
 
-pub fn Round.new(proclamation: [Signal], flock: Size) -> Round {
+pub fn Round.new(proclamation: [Signal], flock: Size, nets: [Net; town]) -> Round {
   claim result.flock == flock and result.tower == 0 and result.slots.size == proclamation.size
   claim every at, signal in proclamation { result.slots[at] == Slot { signal } }
 
-  Round { slots: proclamation.map(signal => Slot { signal }), tower: 0, flock }
+  Round { slots: proclamation.map(signal => Slot { signal }), tower: 0, flock, nets }
 }
 
 pub fn bit_of(shutter: Shutter) -> Shutters { u32(1) << (golay.shutter_count - 1 - shutter) }
 
 pub fn Round.has_arrived(self) -> Bool { @tower == town }
+
+pub fn Round.net_on(self, tower: Tower) -> Net {
+  if tower == town { :bare } else { @nets[tower] }
+}
 
 pub fn Round.free_crows(self) -> Size { @flock - @slots.sum(slot => slot.crows.count_ones()) }
 
@@ -51,6 +66,7 @@ pub fn Round.toggle_crow(edit self, at: Size, shutter: Shutter) {
 
   if @has_arrived() { fail Refusal.too_late }
   if @slots[at].signal is none { fail Refusal.lost }
+  if @net_on(@tower).shutters & bit_of(shutter) != 0 { fail Refusal.netted }
   changed = @slots[at].toggled(shutter)
   if changed.crows.count_ones() - @slots[at].crows.count_ones() > @free_crows() {
     fail Refusal.no_crows

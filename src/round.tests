@@ -1,6 +1,10 @@
 import ./alphabet
 
-fn round_of(text: Str, flock: Size) -> Round { Round.new(alphabet.to_signals(text), flock) }
+const no_nets: [Net; town] = [:bare, :bare, :bare]
+
+fn round_of(text: Str, flock: Size, nets: [Net; town] = no_nets) -> Round {
+  Round.new(alphabet.to_signals(text), flock, nets)
+}
 
 fn Round.text(self) -> Text { @slots.map(slot => alphabet.spell(slot.signal)).join("") }
 
@@ -12,7 +16,7 @@ test "three crows on every signal at every tower change nothing, and all fly hom
   signals: List<Signal>,
   shutters: [Shutter; 9],
 ) {
-  var round = Round.new(signals, 3 * signals.size)
+  var round = Round.new(signals, 3 * signals.size, no_nets)
   for tower in 0..town {
     for at in 0..signals.size { round.roost(at, shutters[3 * tower..3 * tower + 3]) }
     round.send()
@@ -50,4 +54,14 @@ test "a crow has to be called back before it can roost elsewhere" {
   round.toggle_crow(0, 2)
   round.toggle_crow(1, 1)
   expect round.slots.map(slot => slot.crows) == [bit_of(1), bit_of(1)] and round.free_crows() == 0
+}
+
+test "a net covers part of one tower" {
+  var round = round_of("AB", 9, [:left, :bottom, :bare])
+  expect round.toggle_crow(0, each(0, 7, 19)) fails :netted
+  round.roost(0, [2, 23])
+  round.send()
+  expect round.toggle_crow(0, 23) fails :netted
+  round.roost(0, [0, 17])
+  expect round.free_crows() == 7
 }
