@@ -1,0 +1,86 @@
+// The king's proclamations, what the crows would rather he said, and how a day is scored.
+import ./alphabet
+import ./golay { Signal }
+import ./round { Net, Round }
+
+// The king's words and the crows' forgery have the same number of signals.
+pub data Day {
+  proclamation: List<Signal>,
+  forgery: List<Signal>,
+  flock: Size,
+  nets: [Net; round.town],
+  advice: Text,
+} where proclamation.size == forgery.size
+
+pub const count = 5
+pub type DayIndex = Int where 0 <= it < count
+
+pub const all: [Day; count] = [
+  Day {
+    proclamation: alphabet.to_signals("FLY THE ROYAL HAWKS"),
+    forgery: alphabet.to_signals("FRY THE ROYAL HAWKS"),
+    flock: 8,
+    nets: [:bare, :bare, :bare],
+    advice: "Roost on five of the eight shutters that differ from the sketch, and send.",
+  },
+  Day {
+    proclamation: alphabet.to_signals("SHOO THE CROWS"),
+    forgery: alphabet.to_signals("FEED THE CROWS"),
+    flock: 15,
+    nets: [:bare, :bare, :bare],
+    advice: "Two signals to forge. Get each within three shutters of its sketch.",
+  },
+  Day {
+    proclamation: alphabet.to_signals("LOCK EVERY BARN AT DUSK"),
+    forgery: alphabet.to_signals("OPEN EVERY BARN AT DAWN"),
+    flock: 24,
+    nets: [:middle, :right, :bottom],
+    advice: "The keepers have hung nets. Pick the right tower for each signal.",
+  },
+  Day {
+    proclamation: alphabet.to_signals("BOW TO THE CROWN"),
+    forgery: alphabet.to_signals("BOW TO THE CROWS"),
+    flock: 10,
+    nets: [:left, :bottom, :right],
+    advice: "No one tower will do. But a tower that's fooled passes its mistake on.",
+  },
+  Day {
+    proclamation: alphabet.to_signals("KNEEL TO THE KING"),
+    forgery: alphabet.to_signals("KNEEL TO THE CROW"),
+    flock: 20,
+    nets: [:bare, :bare, :bare],
+    advice: "One signal is 16 shutters out. The right five crows will halve that.",
+  },
+]
+
+// Only signals that the crows want changed earn points. One is spoiled if it arrives unreadable, or
+// as something that neither side meant.
+pub const forged_points = 20
+pub const spoiled_points = 6
+pub const perfect_bonus = 50
+
+pub data Score { forged: Size, spoiled: Size, is_perfect: Bool, spare_crows: Size }
+
+pub fn Day.start(self) -> Round { Round.new(@proclamation, @flock, @nets) }
+
+// Returns true if the crows want this signal changed.
+pub fn Day.is_target(self, at: Size) -> Bool { @proclamation[at] != @forgery[at] }
+
+// Scores what the town has read.
+pub fn Day.score(self, arrived: Round) -> Score {
+  var forged = 0, spoiled = 0, is_perfect = true
+  for at, slot in arrived.slots {
+    if slot.signal != @forgery[at] { is_perfect = false }
+    if not @is_target(at) or slot.signal == @proclamation[at] { continue }
+    if slot.signal == @forgery[at] { forged += 1 } else { spoiled += 1 }
+  }
+
+  Score { forged, spoiled, is_perfect, spare_crows: arrived.flock }
+}
+
+// Spare crows only count after some mischief, so that it never pays to stay at home.
+pub fn Score.points(self) -> Int {
+  mischief = @forged * forged_points + @spoiled * spoiled_points
+  if mischief == 0 { return 0 }
+  mischief + @spare_crows + if @is_perfect { perfect_bonus } else { 0 }
+}
