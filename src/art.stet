@@ -91,7 +91,7 @@ pub fn draw_hills(edit frame: Frame, top: Int, playing: Round) {
       if tower == round.town { `/\ ┼ /\` } else { "▞▚▞" },
       paint,
     )
-    put_centered(edit frame, middle, top + 1, "__..--'       '--..__", green)
+    put_centered(edit frame, middle, top + 1, "__..--'       '--.._", green)
     put_centered(
       edit frame,
       middle,

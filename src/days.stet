@@ -10,6 +10,7 @@ pub data Day {
   flock: Size,
   nets: [Net; round.town],
   advice: Text,
+  triumph: Text,
 } where proclamation.size == forgery.size
 
 pub const count = 5
@@ -22,6 +23,7 @@ pub const all: [Day; count] = [
     flock: 8,
     nets: [:bare, :bare, :bare],
     advice: "Roost on five of the eight shutters that differ from the sketch, and send.",
+    triumph: "The cooks are puzzled, but loyal. The skies are clear by supper.",
   },
   Day {
     proclamation: alphabet.to_signals("SHOO THE CROWS"),
@@ -29,6 +31,7 @@ pub const all: [Day; count] = [
     flock: 15,
     nets: [:bare, :bare, :bare],
     advice: "Two signals to forge. Get each within three shutters of its sketch.",
+    triumph: "The square is ankle-deep in breadcrumbs.",
   },
   Day {
     proclamation: alphabet.to_signals("LOCK EVERY BARN AT DUSK"),
@@ -36,6 +39,7 @@ pub const all: [Day; count] = [
     flock: 24,
     nets: [:middle, :right, :bottom],
     advice: "The keepers have hung nets. Pick the right tower for each signal.",
+    triumph: "There will be barley for breakfast.",
   },
   Day {
     proclamation: alphabet.to_signals("BOW TO THE CROWN"),
@@ -43,6 +47,7 @@ pub const all: [Day; count] = [
     flock: 10,
     nets: [:left, :bottom, :right],
     advice: "No one tower will do. But a tower that's fooled passes its mistake on.",
+    triumph: "The mayor doffs his hat to a chimney pot.",
   },
   Day {
     proclamation: alphabet.to_signals("KNEEL TO THE KING"),
@@ -50,6 +55,7 @@ pub const all: [Day; count] = [
     flock: 20,
     nets: [:bare, :bare, :bare],
     advice: "One signal is 16 shutters out. The right five crows will halve that.",
+    triumph: "A small crown has been ordered.",
   },
 ]
 

@@ -1,10 +1,22 @@
+// crows [--day N]
 // crows check [--crows N]
 import cli
 import io
+import screen_io { ScreenIo }
+import terminal
+import extra/term_ui as ui
+import ./controls
+import ./days
+import ./game { Game }
 import ./survey
 
-// Crows on the Shutter Telegraph.
-data Options { command: Command }
+// Crows on the Shutter Telegraph. With no command, it plays the game.
+data Options {
+  day: DayNumber = 1,  // the day to start on
+  command: Command?,
+}
+
+type DayNumber = Int where 1 <= it <= days.count
 
 type Command =
   | check(Check)  // try every codeword against every jam
@@ -13,7 +25,7 @@ data Check {
   crows: survey.Crows = 3,  // the most crows to try on one signal
 }
 
-Options is cli.Cli { command as "COMMAND" }
+Options is cli.Cli { day as "--day N", command as "COMMAND" }
 Check is cli.Cli { crows as "--crows N" }
 
 fn print_row(cells: [Text]) {
@@ -36,9 +48,30 @@ fn check(most_crows: survey.Crows) -> u8 {
   0
 }
 
+// How long the game has to put the terminal back after a signal such as SIGTERM.
+const time_to_stop = 5s
+
+fn play(day: DayNumber) -> u8 {
+  var playing = Game.new(day - 1)
+  (ending, received) = terminal.full_screen(time_to_stop, screen => with ScreenIo = screen.io() {
+    options = ui.Options { uses_mouse: false }
+    ui.run(edit playing, options, (edit draft, edit provider) => with ui.View = edit provider {
+      controls.show(edit draft)
+    })
+  }) catch e {
+    return io.report(1, "crows: can't use the terminal: {e}")
+  }
+
+  if received is some(signal) { Signals.exit_with_signal(signal) }
+  if ending is :interrupted { return 130 }
+  Console.print("The crows scored {playing.points()}.")
+  0
+}
+
 fn main() -> u8 {
   options = cli.read<Options>("crows") catch e { return cli.report(e) }
   match options.command {
-    :check(asked) => check(asked.crows)
+    none => play(options.day)
+    some(:check(asked)) => check(asked.crows)
   }
 }

@@ -1,0 +1,34 @@
+// Connects the game to the keyboard and the screen.
+import extra/term_ui as ui
+import extra/tui
+import ./game { Action, Game }
+import ./view
+
+// This runs again after every event, so the game changes only inside the handlers.
+pub fn show(edit playing: Game) {
+  ui.intercept_keys(event => {
+    :key(key, :plain) = event else return false
+    playing.act(action_of(key) else return false)
+    true
+  })
+
+  if ui.is_pressed(:char('q')) { ui.quit() }
+  ui.canvas((edit frame) => view.draw(edit frame, playing))
+}
+
+fn action_of(key: tui.Key) -> Action? {
+  match key {
+    :up | :char('k') => :up
+    :down | :char('j') => :down
+    :left | :char('h') => :left
+    :right | :char('l') => :right
+    :char('[') => :previous_signal
+    :char(']') => :next_signal
+    :tab => :next_target
+    :enter | :char(' ') => :confirm
+    :char('s') => :send
+    :char('r') => :restart
+    :char('?') => :help
+    else => none
+  }
+}

@@ -1,0 +1,40 @@
+// These tests type at the game, and read its screen.
+import ./days
+
+fn Game.screen_after(edit self, keys: Str, size: (Int, Int) = (80, 24)) -> Text {
+  var session = ui.Session.new(size)
+  session.send_keys(keys)
+  session.render((edit provider) => with ui.View = edit provider { show(edit self) }).text()
+}
+
+test "the game opens with its rules, and ? brings them back" {
+  var playing = Game.new(0)
+  expect playing.screen_after("").contains("3 crows or fewer")
+  expect playing.screen_after("\r").contains("Palace has        F L Y   T H E")
+  expect playing.screen_after("?").contains("3 crows or fewer")
+}
+
+test "a crow jams its shutter the wrong way" {
+  var playing = Game.new(0)
+  expect playing.screen_after("\r").contains("▶   ◀   │   │███│███│   │")
+  screen = playing.screen_after(" lll l")
+  expect screen.contains(`│/v\│   │   │\v/▶███◀   │`) and screen.contains("Free crows            6")
+}
+
+test "a window that's too small is asked to grow" {
+  var playing = Game.new(0)
+  expect playing.screen_after("", each((79, 24), (80, 23))).contains("The crows need 80 by 24.")
+}
+
+test "whatever the player does, there's a screen to show" (
+  day: days.DayIndex,
+  actions: List<Action>,
+) {
+  var playing = Game.new(day)
+  for action in actions {
+    playing.act(action)
+    var frame = tui.Frame.new((80, 24))
+    view.draw(edit frame, playing)
+    expect frame.text().contains("q quit")
+  }
+}

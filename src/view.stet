@@ -1,0 +1,197 @@
+// Lays out each scene of the game on a screen of 80 by 24.
+import extra/tui { Frame, Style }
+import ./alphabet
+import ./art { Face, put_centered }
+import ./days
+import ./game { Game }
+import ./golay { Signal }
+
+const width = 80
+const height = 24
+const strip_top = 6
+const tower_top = 10
+const first_tower = 1
+const second_tower = 28
+const panel_left = 55
+
+const help = """
+  The king's words go from tower to tower, two letters at a time, on
+  twenty-four shutters. Your crows jam the shutters that they roost on
+  the wrong way, and the next tower has to work out what was meant.
+
+    3 crows or fewer   The tower puts it right. Your crows fly home.
+    4 crows            The tower notices, and the signal is lost.
+    5 crows or more    The tower may be fooled...
+
+  The crows have sketched the signals that they would rather send. Get
+  a signal within three shutters of its sketch, and the next tower
+  will kindly "correct" the rest.
+
+  A forged signal scores {days.forged_points}, and one that you only spoil {days.spoiled_points}. After any
+  such mischief, each spare crow scores 1, and a perfect forgery {days.perfect_bonus}.
+  """
+
+// Draws the game in the middle of the screen.
+pub fn draw(edit screen: Frame, playing: Game) {
+  if screen.columns < width or screen.rows < height {
+    screen.put(0, 0, "The crows need {width} by {height}.", art.plain)
+    screen.put(0, 1, "Enlarge the window, or press q.", art.plain)
+    return
+  }
+
+  var frame = Frame.new((width, height))
+  if playing.shows_help { draw_help(edit frame) } else { draw_scene(edit frame, playing) }
+  screen.put_frame((screen.columns - width) / 2, (screen.rows - height) / 2, frame)
+}
+
+fn draw_scene(edit frame: Frame, playing: Game) {
+  match playing.scene {
+    :roosting => draw_roosting(edit frame, playing)
+    :reckoning => draw_reckoning(edit frame, playing)
+    :finale => draw_finale(edit frame, playing)
+  }
+}
+
+fn draw_help(edit frame: Frame) {
+  put_centered(edit frame, width / 2, 1, `\v/        \v/    /v\            \v/`, art.crow)
+  put_centered(edit frame, width / 2, 3, "CROWS ON THE SHUTTER TELEGRAPH", art.bold)
+  for row, line in help.lines() { frame.put(6, 6 + row, line, art.plain) }
+  draw_keys(edit frame, "enter play  q quit")
+}
+
+fn draw_roosting(edit frame: Frame, playing: Game) {
+  draw_country(edit frame, playing, playing.selected)
+  slot = playing.round.slots[playing.selected]
+  wanted = playing.day().forgery[playing.selected]
+  tower = playing.round.tower
+  sketch = Face {
+    title: "The sketch: \"{alphabet.spell(wanted)}\"",
+    shut: golay.encode(wanted),
+    paint: art.sketch,
+  }
+
+  var lines: List<Text> = ["Signal {playing.selected + 1} of {playing.round.slots.size}", ""]
+  if slot.signal is some(signal) {
+    face = Face {
+      title: "{art.tower_names[tower]}: \"{alphabet.spell(signal)}\"",
+      shut: golay.encode(signal) ^ slot.crows,
+      crows: slot.crows,
+      netted: playing.round.net_on(tower).shutters,
+    }
+
+    art.draw_tower(edit frame, first_tower, tower_top, face)
+    art.draw_cursor(edit frame, first_tower, tower_top, playing.cursor)
+    lines.push(figure("Unlike the sketch", (face.shut ^ sketch.shut).count_ones()))
+    lines.push(figure("Crows on this signal", slot.crows.count_ones()))
+  } else {
+    frame.put(first_tower + 2, tower_top + 5, "This signal is lost.", art.alarm)
+  }
+
+  art.draw_tower(edit frame, second_tower, tower_top, sketch)
+  lines.push(figure("Free crows", playing.round.free_crows()))
+  draw_panel(edit frame, lines)
+  for bird in 0..playing.round.free_crows() {
+    frame.put(panel_left + 4 * (bird % 6), tower_top + 7 + bird / 6, `\v/`, art.crow)
+  }
+
+  if playing.notice.is_empty() {
+    frame.put(1, height - 2, playing.day().advice, art.sketch)
+  } else {
+    frame.put(1, height - 2, playing.notice, art.alarm)
+  }
+
+  draw_keys(
+    edit frame,
+    "arrows move  space crow  tab/[/] signal  s send  r restart  ? help  q quit",
+  )
+}
+
+fn draw_reckoning(edit frame: Frame, playing: Game) {
+  draw_country(edit frame, playing, none)
+  score = playing.day().score(playing.round)
+  cry = playing.round.slots.map(slot => alphabet.spell(slot.signal)).join("")
+  put_centered(edit frame, width / 2, 11, "Hear ye, hear ye! \"{cry.trim_end()}\"", art.bold)
+  verdict = if score.is_perfect {
+    playing.day().triumph[..]
+  } else if cry == playing.day().proclamation.map(signal => alphabet.spell(signal)).join("") {
+    "It arrived letter for letter. The king is pleased."
+  } else {
+    "The townsfolk scratch their heads."
+  }
+
+  put_centered(edit frame, width / 2, 13, verdict, art.sketch)
+  lines = [
+    figure("Signals forged", score.forged),
+    figure("Signals spoiled", score.spoiled),
+    figure("Spare crows", score.spare_crows),
+    "",
+    figure(if score.is_perfect { "Points, with bonus" } else { "Points" }, score.points()),
+  ]
+
+  for row, line in lines {
+    put_centered(edit frame, width / 2, 15 + row, line, art.plain)
+  }
+
+  draw_keys(edit frame, "enter go on  r play this day again  q quit")
+}
+
+fn draw_finale(edit frame: Frame, playing: Game) {
+  for row, line in [`\v/          /v\    \v/`, `/v\    \v/             \v/    /v\`, `\v/`] {
+    put_centered(edit frame, width / 2, 5 + row, line, art.crow)
+  }
+
+  put_centered(edit frame, width / 2, 10, "The king gives up, and sends a horseman.", art.plain)
+  put_centered(edit frame, width / 2, 12, "You scored {playing.points()}.", art.bold)
+  put_centered(
+    edit frame,
+    width / 2,
+    14,
+    "The flock names you {rank(playing.points())}.",
+    art.sketch,
+  )
+  draw_keys(edit frame, "r play the last day again  q quit")
+}
+
+table rank(points: Int) -> Str {
+  0         => "the King's Canary"
+  1..=149   => "Fledgling"
+  150..=299 => "Jackdaw"
+  300..=449 => "Master Rook"
+  else      => "Raven of the Realm"
+}
+
+// Draws the title, the hills, and the proclamation as it stands, with one signal picked out.
+fn draw_country(edit frame: Frame, playing: Game, selected: Size?) {
+  frame.put(1, 0, "CROWS ON THE SHUTTER TELEGRAPH", art.bold)
+  status = "Day {playing.day_index + 1} of {days.count}   Score {playing.points()}"
+  frame.put(width - 1 - status.size, 0, status, art.plain)
+  art.draw_hills(edit frame, 2, playing.round)
+
+  frame.put(1, strip_top, "The king said", art.faint)
+  frame.put(1, strip_top + 1, "The crows want", art.faint)
+  frame.put(1, strip_top + 2, "{art.tower_names[playing.round.tower]} has", art.faint)
+  day = playing.day()
+  for at, slot in playing.round.slots {
+    left = 19 + 4 * at
+    wish = if day.is_target(at) { art.sketch } else { art.faint }
+    put_letters(edit frame, left, strip_top, day.proclamation[at], art.royal)
+    put_letters(edit frame, left, strip_top + 1, day.forgery[at], wish)
+    put_letters(edit frame, left, strip_top + 2, slot.signal, Style { reverse: selected == at })
+    if slot.crows != 0 {
+      frame.put(left, strip_top + 3, "{slot.crows.count_ones()}v", art.crow)
+    }
+  }
+}
+
+fn put_letters(edit frame: Frame, left: Int, row: Int, signal: Signal?, style: Style) {
+  letters = alphabet.spell(signal).char_list()
+  frame.put(left, row, "{letters[0]} {letters[1]}", style)
+}
+
+fn figure(name: Str, number: Int) -> Text { "{name.pad_end(20)}{"{number}".pad_start(3)}" }
+
+fn draw_panel(edit frame: Frame, lines: [Text]) {
+  for row, line in lines { frame.put(panel_left, tower_top + 1 + row, line, art.plain) }
+}
+
+fn draw_keys(edit frame: Frame, keys: Str) { frame.put(1, height - 1, keys, art.faint) }
