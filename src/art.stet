@@ -68,6 +68,21 @@ fn draw_shutter(edit frame: Frame, left: Int, top: Int, face: Face, shutter: Shu
   }
 }
 
+// Writes a mark of three characters on the beam below each of these shutters.
+pub fn underline(
+  edit frame: Frame,
+  left: Int,
+  top: Int,
+  shutters: Shutters,
+  mark: Str,
+  style: Style,
+) {
+  for shutter in 0..golay.shutter_count {
+    (x, y) = place_of(left, top, shutter)
+    if shutters & bit_of(shutter) != 0 { frame.put(x, y + 1, mark, style) }
+  }
+}
+
 // Brackets one shutter of a tower that has been drawn.
 pub fn draw_cursor(edit frame: Frame, left: Int, top: Int, shutter: Shutter) {
   (x, y) = place_of(left, top, shutter)

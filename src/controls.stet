@@ -4,6 +4,9 @@ import extra/tui
 import ./game { Action, Game }
 import ./view
 
+// How long the keeper takes over each turn of the ring.
+const turn_time = 110ms
+
 // This runs again after every event, so the game changes only inside the handlers.
 pub fn show(edit playing: Game) {
   ui.intercept_keys(event => {
@@ -12,6 +15,7 @@ pub fn show(edit playing: Game) {
     true
   })
 
+  if playing.is_moving() and ui.every("turn", turn_time) { playing.tick() }
   if ui.is_pressed(:char('q')) { ui.quit() }
   ui.canvas((edit frame) => view.draw(edit frame, playing))
 }

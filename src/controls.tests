@@ -38,3 +38,25 @@ test "whatever the player does, there's a screen to show" (
     expect frame.text().contains("q quit")
   }
 }
+
+test "the keeper works a turn at a time, and then says what became of the signal" {
+  (keys, steps, outcome) = each(
+    (" l l ", 3, "Put right: the keeper reads \"FL\""),
+    (" l l l ", 23 + 15, "Unreadable!"),
+    (" l l l l ", 0, "Fooled!"),
+  )
+  var playing = Game.new(0), session = ui.Session.new((80, 24)), screens = List<Text>()
+  session.send_keys("\r{keys}s")
+  for _ in 0..50 {
+    frame = session.render((edit provider) => with ui.View = edit provider { show(edit playing) })
+    screens.push(frame.text())
+    session.advance(turn_time)
+  }
+
+  for step in 0..=steps {
+    expect screens[step].contains("Turns of the ring{"{step % 23}".pad_start(6)}")
+    expect not screens[step].contains(outcome)
+  }
+
+  expect screens[steps + 1].contains(outcome)
+}

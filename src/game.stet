@@ -2,12 +2,14 @@
 // keys or the screen.
 import ./days { Day, DayIndex }
 import ./golay
+import ./keeper { Keeper }
 import ./round { Round, Shutter }
 
 pub const columns = 6
 pub const rows = golay.shutter_count / columns
 
-pub type Scene = roosting | reckoning | finale
+// While the player watches, the keeper of the next tower works on the selected signal.
+pub type Scene = roosting | watching(Keeper) | reckoning | finale
 
 pub type Action =
   | up
@@ -54,11 +56,22 @@ pub fn Game.act(edit self, action: Action) {
     (_, :help) => @shows_help = true
     (_, :restart) => @start_day(@day_index)
     (:roosting, _) => @roost(action)
+    (:watching(_), :confirm) => @hurry_keeper()
+    (:watching(_), :send) => @pass_on()
     (:reckoning, :confirm) => {
       if DayIndex.of(@day_index + 1) is some(next) { @start_day(next) } else { @scene = :finale }
     }
-    (:reckoning | :finale, _) => {}
+    (:watching(_) | :reckoning | :finale, _) => {}
   }
+}
+
+// Returns true if the screen changes with time, so that `tick` should be called.
+pub fn Game.is_moving(self) -> Bool {
+  not @shows_help and @scene is :watching(working) and not working.is_done
+}
+
+pub fn Game.tick(edit self) {
+  if edit @scene is :watching(working) { working.advance() }
 }
 
 fn Game.start_day(edit self, day_index: DayIndex) {
@@ -81,7 +94,7 @@ fn Game.roost(edit self, action: Action) {
     :next_signal => @selected = (@selected + 1) % @round.slots.size
     :next_target => @select_target(@selected + 1)
     :confirm => @round.toggle_crow(@selected, @cursor) catch refusal { @notice = refusal.message }
-    :send => @send()
+    :send => @watch_from(0)
     :restart | :help => {}
   }
 }
@@ -103,8 +116,30 @@ fn Game.select_target(edit self, first: Size) {
   }
 }
 
-fn Game.send(edit self) {
+// Watches the next signal that has crows on it. After the last, the proclamation moves on.
+fn Game.watch_from(edit self, first: Size) {
+  for at in first..@round.slots.size {
+    if @round.slots[at].crows != 0 and @round.slots[at].shown() is some(seen) {
+      @selected = at
+      @scene = :watching(Keeper.new(seen))
+      return
+    }
+  }
+
+  @pass_on()
+}
+
+fn Game.hurry_keeper(edit self) {
+  if edit @scene is :watching(working) and not working.is_done {
+    working.finish()
+  } else {
+    @watch_from(@selected + 1)
+  }
+}
+
+fn Game.pass_on(edit self) {
   @round.send()
+  @scene = :roosting
   @select_target(0)
   if @round.has_arrived() {
     @best_points[@day_index] = max(@best_points[@day_index], @day().score(@round).points())

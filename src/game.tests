@@ -68,3 +68,16 @@ test "the days follow one another to the finale" {
 
   expect game.scene is :finale
 }
+
+test "each signal with crows on it is watched in turn, before the proclamation moves on" {
+  var game = after_help(1)
+  game.act_all([:confirm, :next_signal, :next_signal, :confirm, :send])
+  for expected in [0, 2] {
+    expect game.selected == expected and game.is_moving() and game.round.tower == 0
+    game.act(:confirm)
+    expect game.scene is :watching(_) and not game.is_moving()
+    game.act(:confirm)
+  }
+
+  expect game.scene is :roosting and game.round.tower == 1
+}

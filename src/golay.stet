@@ -24,7 +24,7 @@ pub type Syndrome = u32 where it < 1 << check_size
 const generator: u32 = 0b1100_0111_0101     // x^11 + x^10 + x^6 + x^5 + x^4 + x^2 + 1
 const reciprocal: u32 = 0b1_1111_0010_0101  // x^23 divided by the generator
 const whole_ring: Ring = (1 << ring_size) - 1
-const trial_flips: [Ring; 2] = [1 << 16, 1 << 17]
+pub const trial_flips: [Ring; 2] = [1 << 16, 1 << 17]
 
 // Where the errors in a ring were found. Once it was turned this far, all of them lay in the check
 // bits, or under the trial flip.

@@ -99,6 +99,9 @@ pub fn Round.send(edit self) {
   @tower += 1
 }
 
+// The shutters that look shut from the next tower.
+pub fn Slot.shown(self) -> Shutters? { golay.encode(try @signal) ^ @crows }
+
 // What the next tower reads. It sees the shutters, and not the signal or the crows.
 pub fn Slot.relayed(self) -> Signal? {
   claim if @crows.count_ones() <= 3 { result == @signal }
@@ -107,7 +110,7 @@ pub fn Slot.relayed(self) -> Signal? {
   signal = try @signal
   proof if @crows.count_ones() <= 3 { golay.three_crows_are_put_right(signal, @crows) }
   proof if @crows.count_ones() == 4 { golay.four_crows_are_noticed(signal, @crows) }
-  golay.decode(golay.encode(signal) ^ @crows)?.signal
+  golay.decode(try @shown())?.signal
 }
 
 // Crows that did no harm fly home. The rest are chased off for the day.

@@ -5,6 +5,8 @@ import ./art { Face, put_centered }
 import ./days
 import ./game { Game }
 import ./golay { Signal }
+import ./keeper { Keeper }
+import ./round { Slot }
 
 const width = 80
 const height = 24
@@ -47,6 +49,7 @@ pub fn draw(edit screen: Frame, playing: Game) {
 fn draw_scene(edit frame: Frame, playing: Game) {
   match playing.scene {
     :roosting => draw_roosting(edit frame, playing)
+    :watching(working) => draw_watching(edit frame, playing, working)
     :reckoning => draw_reckoning(edit frame, playing)
     :finale => draw_finale(edit frame, playing)
   }
@@ -63,25 +66,17 @@ fn draw_roosting(edit frame: Frame, playing: Game) {
   draw_country(edit frame, playing, playing.selected)
   slot = playing.round.slots[playing.selected]
   wanted = playing.day().forgery[playing.selected]
-  tower = playing.round.tower
   sketch = Face {
-    title: "The sketch: \"{alphabet.spell(wanted)}\"",
+    title: "The sketch: {quoted(wanted)}",
     shut: golay.encode(wanted),
     paint: art.sketch,
   }
 
   var lines: List<Text> = ["Signal {playing.selected + 1} of {playing.round.slots.size}", ""]
-  if slot.signal is some(signal) {
-    face = Face {
-      title: "{art.tower_names[tower]}: \"{alphabet.spell(signal)}\"",
-      shut: golay.encode(signal) ^ slot.crows,
-      crows: slot.crows,
-      netted: playing.round.net_on(tower).shutters,
-    }
-
-    art.draw_tower(edit frame, first_tower, tower_top, face)
+  if slot.shown() is some(shut) {
+    draw_sender(edit frame, playing, shut)
     art.draw_cursor(edit frame, first_tower, tower_top, playing.cursor)
-    lines.push(figure("Unlike the sketch", (face.shut ^ sketch.shut).count_ones()))
+    lines.push(figure("Unlike the sketch", (shut ^ sketch.shut).count_ones()))
     lines.push(figure("Crows on this signal", slot.crows.count_ones()))
   } else {
     frame.put(first_tower + 2, tower_top + 5, "This signal is lost.", art.alarm)
@@ -105,6 +100,79 @@ fn draw_roosting(edit frame: Frame, playing: Game) {
     "arrows move  space crow  tab/[/] signal  s send  r restart  ? help  q quit",
   )
 }
+
+fn draw_sender(edit frame: Frame, playing: Game, shut: golay.Shutters) {
+  slot = playing.round.slots[playing.selected]
+  face = Face {
+    title: "{art.tower_names[playing.round.tower]}: {quoted(slot.signal)}",
+    shut,
+    crows: slot.crows,
+    netted: playing.round.net_on(playing.round.tower).shutters,
+  }
+
+  art.draw_tower(edit frame, first_tower, tower_top, face)
+}
+
+// The second tower shows what its keeper sees, and at the end what the keeper makes of it.
+fn draw_watching(edit frame: Frame, playing: Game, working: Keeper) {
+  draw_country(edit frame, playing, playing.selected)
+  draw_sender(edit frame, playing, working.seen)
+  reading = if working.is_done { working.reading() } else { none }
+  mended = reading?.mended else 0
+  letters = if working.is_done { quoted(reading?.signal) } else { "?" }
+  title = "{art.tower_names[playing.round.tower + 1]}: {letters}"
+  art.draw_tower(edit frame, second_tower, tower_top, Face { title, shut: working.seen ^ mended })
+
+  look = working.look()
+  art.underline(edit frame, second_tower, tower_top, look.trapped, "═══", art.sketch)
+  art.underline(edit frame, second_tower, tower_top, look.flipped, "???", art.crow)
+  art.underline(edit frame, second_tower, tower_top, mended, "^^^", art.alarm)
+  art.underline(edit frame, second_tower, tower_top, mended & look.flipped, "^?^", art.alarm)
+  lamps = look.syndrome.to_radix(2, golay.check_size).replace("0", "· ").replace("1", "● ")
+  draw_panel(edit frame, [
+    "The keeper's trap ═══",
+    "",
+    figure("Turns of the ring", look.turns),
+    figure("Checks that fail", look.syndrome.count_ones()),
+    lamps,
+    "",
+    if look.flipped == 0 { "" } else { "Stubborn! Trial flip ???" },
+    if mended == 0 { "" } else { figure("Corrected ^^^", mended.count_ones()) },
+  ])
+
+  if working.is_done {
+    slot = playing.round.slots[playing.selected]
+    frame.put(1, height - 2, outcome(slot, playing.day().forgery[playing.selected]), art.bold)
+  } else {
+    frame.put(
+      1,
+      height - 2,
+      "The keeper turns the ring until the trap holds the jammed shutters...",
+      art.sketch,
+    )
+  }
+
+  draw_keys(edit frame, "enter go on  s skip to the next tower  q quit")
+}
+
+fn outcome(slot: Slot, wanted: Signal) -> Text {
+  relayed = slot.relayed()
+  if relayed is none {
+    return "Unreadable! No signal is within three shutters, so the keeper writes a blot."
+  }
+
+  if relayed == slot.signal {
+    return "Put right: the keeper reads {quoted(relayed)}. Your crows fly home."
+  }
+
+  if relayed == wanted {
+    return "Forged! The keeper reads {quoted(relayed)}, just as the crows wanted."
+  }
+
+  "Fooled! The keeper reads {quoted(relayed)} for {quoted(slot.signal)}, though the crows wanted {quoted(wanted)}."
+}
+
+fn quoted(signal: Signal?) -> Text { "\"{alphabet.spell(signal)}\"" }
 
 fn draw_reckoning(edit frame: Frame, playing: Game) {
   draw_country(edit frame, playing, none)
