@@ -1,0 +1,48 @@
+// Plays the first day on the built program, PROGRAM, on a terminal of its own.
+import exec
+import net
+import settings
+import tasks
+import extra/tui
+
+// Types the keys, and reads the game's output until the screen shows `expected`.
+fn press(terminal: net.Conn, edit screen: tui.Pane, keys: Str, expected: Str) {
+  terminal.add(keys.bytes)
+  while not screen.frame(0).text().contains(expected) {
+    output = tasks.limit_waits(20s, () => terminal.next()) catch _ { none }
+    _ = screen.push(output else panic("it didn't show {expected}, but {screen.frame(0).text()}"))
+  }
+}
+
+fn main() {
+  program = settings.program("PROGRAM") else panic("PROGRAM isn't set")
+  options = exec.Start {
+    input: :terminal,
+    output: :terminal,
+    rows: 24,
+    columns: 80,
+    input_permit: exec.any_input(),
+  }
+
+  :started(child) = exec.start(program, options) else panic("it didn't start")
+  terminal = Exec.stream(child, :input) else panic("it has no terminal")
+  var screen = tui.Pane.new(80, 24, 0)
+  for (keys, expected) in [
+    ("", "3 crows or fewer"),
+    ("\r", "Unlike the sketch     8"),
+    // Three crows at the palace are put right, and fly home.
+    ("jl l l s", "Put right: the keeper reads \"FL\""),
+    ("\r", "Free crows            8"),
+    // Five at the next tower forge the signal.
+    (" h h lll jh ", "Unlike the sketch     3"),
+    ("s", "Forged! The keeper reads \"FR\""),
+    ("\rs", "Hear ye, hear ye! \"FRY THE ROYAL HAWKS\""),
+    ("q", "The crows scored 73."),
+  ] {
+    press(terminal, edit screen, keys, expected)
+  }
+
+  // The game can't end while the terminal's buffer is full.
+  while tasks.limit_waits(20s, () => terminal.next()) is not none {}
+  if not exec.wait_for_end(child) is :exited(0) { panic("it didn't end cleanly") }
+}
