@@ -97,7 +97,10 @@ pub fn trap(start: Syndrome) -> Catch {
 
     proof turning(start, turns)
 
-    for trial in trial_flips {
+    for at, trial in trial_flips {
+      // Without this, the proof needs a much longer search.
+      invariant every tried in trial_flips[..at] { not is_light_with(syndrome, tried) }
+
       rest = syndrome ^ remainder(trial)
       proof a_trial_keeps_the_errors(syndrome, trial, turns)
       if rest.count_ones() <= 2 { return caught(turns, trial, rest) }

@@ -112,9 +112,12 @@ spec fn turned(start: Syndrome, turns: Turns) -> Syndrome {
 
 spec fn is_light(syndrome: Syndrome) -> Bool { syndrome.count_ones() <= 3 }
 
+spec fn is_light_with(syndrome: Syndrome, trial: Ring) -> Bool {
+  (syndrome ^ remainder(trial)).count_ones() <= 2
+}
+
 spec fn is_light_after_a_flip(syndrome: Syndrome) -> Bool {
-  (syndrome ^ remainder(1 << 16)).count_ones() <= 2
-    or (syndrome ^ remainder(1 << 17)).count_ones() <= 2
+  is_light_with(syndrome, 1 << 16) or is_light_with(syndrome, 1 << 17)
 }
 
 proof fn turning(start: Syndrome, turns: Turns) {
