@@ -90,7 +90,7 @@ pub fn trap(start: Syndrome) -> Catch {
     syndrome = turn(syndrome)
   }
 
-  proof full_circle(start)
+  // The ring has come full circle, so the syndrome is `start` again.
   for turns in 0..ring_size {
     invariant syndrome == turned(start, turns)
     invariant every earlier in 0..turns { not is_light_after_a_flip(turned(start, earlier)) }

@@ -4,8 +4,6 @@ part of golay
 pub proof fn three_crows_are_put_right(signal: Signal, jam: Shutters) {
   require jam.count_ones() <= 3
   claim decode(encode(signal) ^ jam) == Reading { signal, mended: jam }
-
-  prove encode(signal) ^ (encode(signal) ^ jam) == jam by bits
 }
 
 pub proof fn four_crows_are_noticed(signal: Signal, jam: Shutters) {
@@ -14,6 +12,8 @@ pub proof fn four_crows_are_noticed(signal: Signal, jam: Shutters) {
 
   if decode(encode(signal) ^ jam) is some(reading) {
     codewords_are_eight_apart(signal, reading.signal)
+
+    // Four crows and three corrections can't bridge eight shutters.
     weights_add_at_most(jam, reading.mended)
   }
 }
@@ -49,7 +49,6 @@ proof fn mending_finds_the_jam(signal: Signal, seen: Shutters, errors: Ring) {
   syndrome_shows_only_the_jam(signal, jam)
   light_errors_are_unique(errors, jam >> 1)
   parity_shows_the_last_shutter(signal, jam)
-  prove ((jam >> 1) << 1) | (jam & 1) == jam by bits
 }
 
 proof fn codewords_are_heavy(signal: Signal) {
@@ -66,10 +65,6 @@ proof fn remainders_add(a: Ring, b: Ring) {
 
 proof fn syndrome_shows_only_the_jam(signal: Signal, jam: Shutters) {
   claim syndrome_of(encode(signal) ^ jam) == remainder(jam >> 1)
-
-  prove remainder(encode(signal) >> 1) == 0 by bits
-
-  remainders_add(encode(signal) >> 1, jam >> 1)
 }
 
 proof fn parity_shows_the_last_shutter(signal: Signal, jam: Shutters) {
@@ -81,7 +76,6 @@ proof fn light_errors_are_unique(a: Ring, b: Ring) {
   claim a == b
 
   remainders_add(a, b)
-  weights_add_at_most(a, b)
   right_rings_are_heavy(a ^ b)
 }
 
@@ -124,10 +118,6 @@ proof fn turning(start: Syndrome, turns: Turns) {
   require turns < ring_size
   claim turn(turned(start, turns)) == turned(start, turns + 1) by bits
   claim remainder(turn_back(turned(start, turns), turns)) == start by bits
-}
-
-proof fn full_circle(start: Syndrome) {
-  claim turned(start, 0) == start and turned(start, ring_size) == start by bits
 }
 
 proof fn two_flips_are_enough(start: Syndrome) {

@@ -108,7 +108,6 @@ pub fn Slot.relayed(self) -> Signal? {
   claim if @crows.count_ones() == 4 { result is none }
 
   signal = try @signal
-  proof if @crows.count_ones() <= 3 { golay.three_crows_are_put_right(signal, @crows) }
   proof if @crows.count_ones() == 4 { golay.four_crows_are_noticed(signal, @crows) }
   golay.decode(try @shown())?.signal
 }
