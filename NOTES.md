@@ -14,3 +14,15 @@
 5. I can't roost more crows than I have, and none of my flock goes missing.
 6. Every day's forgery can be made with that day's flock.
 7. Checking every codeword against every jam of up to three shutters takes seconds at most.
+
+## Other rules
+- Crows on a signal that was put right fly home, and can roost again at the next tower. Crows that
+  blot a signal or fool a tower are spent for the day.
+- No crow can roost on a signal that's already lost.
+- Damage to a signal that the crows agree with scores nothing, and loses the perfect bonus.
+- A day can be played again until you go on from it, and counts once, at its best. Nothing is saved.
+- The last two days can only be forged by fooling two towers in turn with the same signal.
+- Only signals with crows on them are shown being decoded.
+- The game exits with 0 after q, 130 after Ctrl-C, 1 if there's no terminal and 2 for a bad option.
+- `check --crows N` takes 0 to 24. Past four it only counts, since nothing is promised there, and a
+  large N takes many minutes.
