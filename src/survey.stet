@@ -1,4 +1,5 @@
 // Tries every codeword against every jam of a given size, and counts what the next tower reads.
+import parallel
 import ./golay { Shutters }
 
 // How many signals were read right, reported as unreadable, and mistaken for another.
@@ -6,12 +7,39 @@ pub data Tally { right: Int = 0, unreadable: Int = 0, fooled: Int = 0 }
 
 pub type Crows = Int where 0 <= it <= golay.shutter_count
 
+// The cores take the jams in runs. Each is long enough that finding its first jam costs little.
+const run_size = 128
+const most_parts = 512
+
 pub fn Tally.cases(self) -> Int { @right + @unreadable + @fooled }
+
+fn Tally.add(edit self, other: Tally) {
+  @right += other.right
+  @unreadable += other.unreadable
+  @fooled += other.fooled
+}
 
 pub fn try_every_jam(crows: Crows) -> Tally {
   codewords = List.filled_by(golay.signal_count, signal => golay.encode(u32(signal)))
-  var tally = Tally {}
-  for jam in jams_of(crows) {
+  jam_count = ways_to_seat(crows, golay.shutter_count)
+  runs = jam_count.ceil_div(run_size)
+  parallel.fold(
+    runs,
+    min(runs, most_parts),
+    Tally {},
+    (edit tally, run) => {
+      first = run * run_size
+      tally.add(try_jams(codewords, nth_jam(crows, first), min(run_size, jam_count - first)))
+    },
+    (edit tally, take part) => tally.add(part),
+  )
+}
+
+// Tries every codeword against `count` jams in a row.
+fn try_jams(codewords: [Shutters], first: Shutters, count: Size) -> Tally {
+  var tally = Tally {}, jam = first
+  for tried in 0..count {
+    if tried > 0 { jam = next_jam(jam) }
     for signal, shown in codewords {
       match golay.decode(shown ^ jam) {
         some(reading) if reading.signal == signal => tally.right += 1
@@ -33,18 +61,35 @@ pub fn Tally.keeps_promise(self, crows: Crows) -> Bool {
   }
 }
 
-// Lists every way to seat that many crows, in rising order.
-pub fn jams_of(crows: Crows) -> List<Shutters> {
-  if crows == 0 { return [0] }
+// The binomial coefficient.
+fn ways_to_seat(crows: Crows, shutters: Crows) -> Size {
+  var ways = 1
+  for seated in 0..crows { ways = ways * (shutters - seated) / (seated + 1) }
+  ways
+}
 
-  var jams = List<Shutters>(), next = (u32(1) << crows) - 1
-  while Shutters.of(next) is some(jam) {
-    jams.push(jam)
+// Returns the jam that has `rank` smaller ones with as many crows.
+fn nth_jam(crows: Crows, rank: Size) -> Shutters {
+  require rank < ways_to_seat(crows, golay.shutter_count)
 
-    // Gosper's trick: carry the lowest run of bits one place up, and drop the rest of it to bit 0.
-    carried = jam + (u32(1) << jam.trailing_zeros())
-    next = carried | ((jam ^ carried) >> (jam.trailing_zeros() + 2))
+  var jam: Shutters = 0, unseated = crows, skipped = 0
+  for shutter in reverse 0..golay.shutter_count {
+    lower_jams = ways_to_seat(unseated, shutter)
+    if skipped + lower_jams <= rank {
+      jam |= u32(1) << shutter
+      unseated -= 1
+      skipped += lower_jams
+    }
   }
 
-  jams
+  jam
+}
+
+// Returns the next larger jam with as many crows, and panics if there's none.
+inline fn next_jam(jam: Shutters) -> Shutters {
+  require jam != 0
+
+  // Gosper's trick: carry the lowest run of bits one place up, and drop the rest of it to bit 0.
+  carried = jam + (u32(1) << jam.trailing_zeros())
+  carried | ((jam ^ carried) >> (jam.trailing_zeros() + 2))
 }

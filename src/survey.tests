@@ -1,8 +1,28 @@
+// Lists the jams as the survey comes to them, a run at a time.
+fn jams_of(crows: Crows) -> List<Shutters> {
+  var jams = List<Shutters>()
+  for rank in 0..ways_to_seat(crows, golay.shutter_count) {
+    jams.push(if rank % run_size == 0 { nth_jam(crows, rank) } else { next_jam(jams[rank - 1]) })
+  }
+
+  jams
+}
+
 test "each jam is listed once" {
   (crows, expected) = each((0, 1), (1, 24), (2, 276), (3, 2024), (4, 10_626), (23, 24), (24, 1))
   jams = jams_of(crows)
   expect jams.size == expected and Set.of(jams).size == expected
   expect jams.all(jam => jam.count_ones() == crows)
+}
+
+test "the jams of any size are numbered in rising order" (crows: Crows, choice: u32) {
+  count = ways_to_seat(crows, golay.shutter_count)
+  expect nth_jam(crows, 0) == (u32(1) << crows) - 1
+  expect nth_jam(crows, count - 1) == nth_jam(crows, 0) << (golay.shutter_count - crows)
+  if count > 1 {
+    rank = Int(choice) % (count - 1)
+    expect nth_jam(crows, rank + 1) == next_jam(nth_jam(crows, rank))
+  }
 }
 
 test "the survey tells a right reading from a wrong one" {
