@@ -3,7 +3,10 @@
 // From its highest bit down, a codeword has the twelve bits, eleven check bits and a parity bit.
 // All but the parity bit form the *ring*, a word of the cyclic (23, 12) Golay code. A ring is read
 // as a polynomial whose coefficients are bits, and it's right if the generator divides it.
-part golay_proofs
+part golay_traps, golay_proofs
+
+import arrays
+import ./halves { Bits, ByRow, Half, Halves, Row, half_size, row_size, whole_row }
 
 pub const shutter_count = 24
 pub const signal_count = 1 << 12
@@ -46,6 +49,26 @@ pub fn encode(signal: Signal) -> Shutters {
 
 // Returns none if the shutters are unreadable, because no codeword is within three of them.
 pub fn decode(seen: Shutters) -> Reading? {
+  tested claim if result is some(reading) {
+    reading.mended.count_ones() <= 3 and encode(reading.signal) == seen ^ reading.mended
+  }
+
+  tested claim every signal: Signal {
+    if (encode(signal) ^ seen).count_ones() <= 3 {
+      result == Reading { signal, mended: encode(signal) ^ seen }
+    }
+  }
+
+  tested claim same as decode_by_ring
+  claim never panics
+
+  errors = try find_errors(signal_half(seen), check_half(seen))
+  signal = signal_half(seen).xor(errors).bits()
+  Reading { signal, mended: encode(signal) ^ seen }
+}
+
+// The plain version of `decode`. It uses the ring, whose turns are what the player watches.
+fn decode_by_ring(seen: Shutters) -> Reading? {
   claim if result is some(reading) {
     reading.mended.count_ones() <= 3 and encode(reading.signal) == seen ^ reading.mended
   }

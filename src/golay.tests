@@ -35,6 +35,22 @@ test "any shutters are read as a search of all the codewords would read them" (s
   expect decode(seen) == plain_decode(seen)
 }
 
+test "every syndrome is decoded as the ring would decode it" {
+  signal: Signal = each(0, 0xabc, 0xfff)
+  for errors in 0..4096 {
+    seen = encode(signal) ^ u32(errors)
+    expect decode(seen) == decode_by_ring(seen)
+  }
+}
+
+test "each half of a codeword gives the other" {
+  for signal in 0..4096 {
+    shown = plain_encode(u32(signal))
+    expect check_trap.given_by(signal_half(shown)) == check_half(shown)
+    expect signal_trap.given_by(check_half(shown)) == signal_half(shown)
+  }
+}
+
 test "every syndrome is trapped" {
   for n in 0..2048 {
     errors = trap(u32(n)).errors
