@@ -6,7 +6,9 @@
 part golay_traps, golay_proofs
 
 import arrays
-import ./halves { Bits, ByRow, Half, Halves, Row, half_size, row_size, whole_row }
+import ./halves {
+  Bits, ByRow, Half, Halves, Lanes, Row, choose, half_size, lanes_where, row_size, whole_row,
+}
 
 pub const shutter_count = 24
 pub const signal_count = 1 << 12
@@ -62,8 +64,9 @@ pub fn decode(seen: Shutters) -> Reading? {
   tested claim same as decode_by_ring
   claim never panics
 
-  errors = try find_errors(signal_half(seen), check_half(seen))
-  signal = signal_half(seen).xor(errors).bits()
+  readings = decode_each(Words<1>.filled(seen))
+  if readings.unreadable != 0 { return none }
+  signal = readings.signals.at(0).bits()
   Reading { signal, mended: encode(signal) ^ seen }
 }
 

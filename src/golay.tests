@@ -43,6 +43,40 @@ test "every syndrome is decoded as the ring would decode it" {
   }
 }
 
+fn expect_each_read_alone(words: [Shutters; 64]) {
+  readings = decode_each(Words<64> {
+    signals: Halves.filled_by(lane => signal_half(words[lane])),
+    checks: Halves.filled_by(lane => check_half(words[lane])),
+  })
+
+  for lane, seen in words {
+    is_lost = halves.has_lane(readings.unreadable, lane)
+    signal: Signal? = if is_lost { none } else { readings.signals.at(lane).bits() }
+    expect signal == decode_by_ring(seen)?.signal
+  }
+}
+
+test "words with different errors are read side by side as they would be alone" {
+  for batch in 0..64 {
+    expect_each_read_alone(arrays.filled_by(lane => {
+      encode(u32(lane * 64 + batch)) ^ u32(batch * 64 + lane)
+    }))
+  }
+}
+
+test "any words are read side by side as they would be alone" (words: [Shutters; 64]) {
+  expect_each_read_alone(words)
+}
+
+test "one word that needs a later step gets it, and leaves the others alone" {
+  // These end at each step in turn: in the checks, after a flip, in the signal, lost and stubborn.
+  jams: [Shutters; 5] = [0x000_111, 0x100_011, 0x111_000, 0x011_011, 0x011_100]
+  (usual, odd_one, at) = (jams[each(0..5)], jams[each(0..5)], each(0, 37, 63))
+  expect_each_read_alone(arrays.filled_by(lane => {
+    encode(u32(lane * 65)) ^ if lane == at { odd_one } else { usual }
+  }))
+}
+
 test "each half of a codeword gives the other" {
   for signal in 0..4096 {
     shown = plain_encode(u32(signal))

@@ -24,7 +24,7 @@ const signal_trap = Trap.new(checks => signal_of(checks))
 // A row of ones for a weight that's 2 or 3 modulo 4. In a vector, this beats a test and a choice.
 const inversions: [Row; 64] = arrays.filled_by(weight => if weight % 4 < 2 { 0 } else { whole_row })
 
-fn Trap.new(given_by: fn(Bits) -> Bits) -> Trap {
+fn Trap.new(given_by: fn(Bits) -> Half) -> Trap {
   changes: Halves<half_size> = Halves.filled_by(flip => given_by(u32(1) << flip))
   Trap {
     given_by_upper: Halves.filled_by(row => given_by(u32(row) << row_size)),
@@ -34,24 +34,24 @@ fn Trap.new(given_by: fn(Bits) -> Bits) -> Trap {
   }
 }
 
-fn within_two(row: Row, changes: [Row; half_size]) -> Bits {
+fn within_two(row: Row, changes: [Row; half_size]) -> Half {
   bits_where(flip => (row ^ changes[flip]).count_ones() <= 2)
 }
 
-inline fn checks_of(signal: Signal) -> Bits { check_half(encode(signal)).bits() }
+inline fn checks_of(signal: Signal) -> Half { check_half(encode(signal)) }
 
 // The code is its own dual, so the transpose of `checks_of` undoes it.
-fn signal_of(checks: Bits) -> Signal {
-  bits_where(at => parity(checks_of(u32(1) << at) & checks) == 1)
+fn signal_of(checks: Bits) -> Half {
+  bits_where(at => parity(checks_of(u32(1) << at).bits() & checks) == 1)
 }
 
-fn bits_where(is_set: fn(Int) -> Bool) -> Bits {
+fn bits_where(is_set: fn(Int) -> Bool) -> Half {
   var bits: Bits = 0
   for at in 0..half_size {
     if is_set(at) { bits |= u32(1) << at }
   }
 
-  bits
+  Half.of(bits)
 }
 
 pub inline fn signal_half(shutters: Shutters) -> Half { Half.of(shutters >> half_size) }
@@ -76,16 +76,62 @@ inline fn Trap.try_flips(self, syndrome: Half, other_syndrome: Half) -> Half {
     .shared_with(leaves_one_or_two)
 }
 
-// Returns the errors in the signal half, or none if the word is unreadable.
-inline fn find_errors(signal: Half, checks: Half) -> Half? {
-  check_syndrome = checks.xor(check_trap.given_by(signal))
-  signal_syndrome = signal_trap.given_by(check_syndrome)
-  flip = check_trap.try_flips(check_syndrome, signal_syndrome)
-  if check_syndrome.weight() <= 3 or not flip.is_clear() { return flip }
-  if signal_syndrome.weight() <= 3 { return signal_syndrome }
+inline fn is_heavy(syndrome: Half) -> Bool { syndrome.weight() > 3 }
 
-  // The only pattern that's left has two errors in the signal and one in the checks. A syndrome's
-  // weight is odd if the number of errors is, and an odd word is always within three of a codeword.
-  if signal_syndrome.weight() & 1 == 0 { return none }
-  signal_syndrome.xor(signal_trap.given_by(signal_trap.try_flips(signal_syndrome, check_syndrome)))
+// The shutters of up to 64 towers, with one word in each lane.
+pub data Words<n> { signals: Halves<n>, checks: Halves<n> }
+
+// A lane's signal means nothing if it's unreadable.
+pub data Readings<n> { signals: Halves<n>, unreadable: Lanes }
+
+pub inline fn Words.filled<n>(shutters: Shutters) -> Words<n> {
+  Words {
+    signals: Halves.filled(signal_half(shutters)),
+    checks: Halves.filled(check_half(shutters)),
+  }
+}
+
+pub inline fn Words.xor<n>(self, other: Words<n>) -> Words<n> {
+  Words { signals: @signals.xor(other.signals), checks: @checks.xor(other.checks) }
+}
+
+// Decodes each word on its own. A tower passes one, and the survey enough to fill a vector.
+// A later step is skipped only if no word needs it.
+pub inline fn decode_each<n>(seen: Words<n>) -> Readings<n> {
+  check_syndromes: Halves<n> = Halves.filled_by(lane => {
+    seen.checks.at(lane).xor(check_trap.given_by(seen.signals.at(lane)))
+  })
+
+  signal_syndromes: Halves<n> =
+    Halves.filled_by(lane => signal_trap.given_by(check_syndromes.at(lane)))
+
+  // Are the errors trapped in the checks, either at once or after a trial flip in the signal?
+  flips: Halves<n> = Halves.filled_by(lane => {
+    check_trap.try_flips(check_syndromes.at(lane), signal_syndromes.at(lane))
+  })
+
+  escaped = lanes_where<n>(lane => flips.at(lane).is_clear() & is_heavy(check_syndromes.at(lane)))
+  if escaped == 0 {
+    return Readings { signals: seen.signals.xor(flips), unreadable: 0 }
+  }
+
+  // Are they trapped in the signal?
+  heavy = lanes_where<n>(lane => is_heavy(signal_syndromes.at(lane)))
+  errors = choose(heavy, flips, signal_syndromes)
+
+  // A syndrome's weight is odd if the number of errors is. An odd word is always within three of a
+  // codeword, and the one pattern that's left has two errors in the signal and one in the checks.
+  even = lanes_where<n>(lane => signal_syndromes.at(lane).weight() & 1 == 0)
+  unreadable = escaped & heavy & even
+  stubborn = escaped & heavy & ~even
+  if stubborn == 0 {
+    return Readings { signals: seen.signals.xor(errors), unreadable }
+  }
+
+  trapped: Halves<n> = Halves.filled_by(lane => {
+    syndrome = signal_syndromes.at(lane)
+    syndrome.xor(signal_trap.given_by(signal_trap.try_flips(syndrome, check_syndromes.at(lane))))
+  })
+
+  Readings { signals: seen.signals.xor(choose(stubborn, trapped, errors)), unreadable }
 }

@@ -1,5 +1,4 @@
 // Twelve shutters, which are half of a word, in the form that the decoder works on.
-import arrays
 
 pub const half_size = 12
 pub const row_size = 6
@@ -38,13 +37,43 @@ pub data Halves<n> { uppers: [Row; n], lowers: [Row; n] }
 // A half for each value of a row.
 pub type ByRow = Halves<row_count>
 
-pub fn Halves.filled_by<n>(bits_at: fn(Int) -> Bits) -> Halves<n> {
-  Halves {
-    uppers: arrays.filled_by(at => Half.of(bits_at(at)).upper),
-    lowers: arrays.filled_by(at => Half.of(bits_at(at)).lower),
+pub inline fn Halves.filled<n>(half: Half) -> Halves<n> {
+  Halves { uppers: [half.upper; n], lowers: [half.lower; n] }
+}
+
+pub inline fn Halves.filled_by<n>(half_at: fn(Int) -> Half) -> Halves<n> {
+  var uppers: [Row; n] = [0; n], lowers: [Row; n] = [0; n]
+  for at in 0..n {
+    half = half_at(at)
+    uppers[at] = half.upper
+    lowers[at] = half.lower
   }
+
+  Halves { uppers, lowers }
 }
 
 pub inline fn Halves.at<n>(self, at: Int) -> Half {
   Half { upper: @uppers[at], lower: @lowers[at] }
+}
+
+pub inline fn Halves.xor<n>(self, other: Halves<n>) -> Halves<n> {
+  Halves.filled_by(lane => @at(lane).xor(other.at(lane)))
+}
+
+// Up to 64 places in a `Halves`, one to a bit.
+pub type Lanes = u64
+
+pub inline fn lanes_where<n>(is_wanted: fn(Int) -> Bool) -> Lanes {
+  var lanes: Lanes = 0
+  for lane in 0..n {
+    lanes |= if is_wanted(lane) { u64(1) << lane } else { 0 }
+  }
+
+  lanes
+}
+
+pub inline fn has_lane(lanes: Lanes, lane: Int) -> Bool { (lanes >> lane) & 1 == 1 }
+
+pub inline fn choose<n>(lanes: Lanes, inside: Halves<n>, outside: Halves<n>) -> Halves<n> {
+  Halves.filled_by(lane => if has_lane(lanes, lane) { inside.at(lane) } else { outside.at(lane) })
 }

@@ -1,6 +1,8 @@
 // Tries every codeword against every jam of a given size, and counts what the next tower reads.
+import arrays
 import parallel
-import ./golay { Shutters }
+import ./golay { Shutters, Words }
+import ./halves { Halves, lanes_where }
 
 // How many signals were read right, reported as unreadable, and mistaken for another.
 pub data Tally { right: Int = 0, unreadable: Int = 0, fooled: Int = 0 }
@@ -11,6 +13,19 @@ pub type Crows = Int where 0 <= it <= golay.shutter_count
 const run_size = 128
 const most_parts = 512
 
+// Every codeword, in batches that fill a vector of 64 bytes.
+const batch_size = 64
+
+const codewords: [Words<batch_size>; golay.signal_count / batch_size] =
+  arrays.filled_by(batch => codewords_from(batch * batch_size))
+
+fn codewords_from(first: Size) -> Words<batch_size> {
+  Words {
+    signals: Halves.filled_by(lane => golay.signal_half(golay.encode(u32(first + lane)))),
+    checks: Halves.filled_by(lane => golay.check_half(golay.encode(u32(first + lane)))),
+  }
+}
+
 pub fn Tally.cases(self) -> Int { @right + @unreadable + @fooled }
 
 fn Tally.add(edit self, other: Tally) {
@@ -20,7 +35,6 @@ fn Tally.add(edit self, other: Tally) {
 }
 
 pub fn try_every_jam(crows: Crows) -> Tally {
-  codewords = List.filled_by(golay.signal_count, signal => golay.encode(u32(signal)))
   jam_count = ways_to_seat(crows, golay.shutter_count)
   runs = jam_count.ceil_div(run_size)
   parallel.fold(
@@ -29,27 +43,35 @@ pub fn try_every_jam(crows: Crows) -> Tally {
     Tally {},
     (edit tally, run) => {
       first = run * run_size
-      tally.add(try_jams(codewords, nth_jam(crows, first), min(run_size, jam_count - first)))
+      tally.add(try_jams(nth_jam(crows, first), min(run_size, jam_count - first)))
     },
     (edit tally, take part) => tally.add(part),
   )
 }
 
 // Tries every codeword against `count` jams in a row.
-fn try_jams(codewords: [Shutters], first: Shutters, count: Size) -> Tally {
+fn try_jams(first: Shutters, count: Size) -> Tally {
   var tally = Tally {}, jam = first
   for tried in 0..count {
     if tried > 0 { jam = next_jam(jam) }
-    for signal, shown in codewords {
-      match golay.decode(shown ^ jam) {
-        some(reading) if reading.signal == signal => tally.right += 1
-        some(_) => tally.fooled += 1
-        none => tally.unreadable += 1
-      }
-    }
+    tally.add(try_jam(jam))
   }
 
   tally
+}
+
+simd fn try_jam(jam: Shutters) -> Tally {
+  jams = Words<batch_size>.filled(jam)
+  var right = 0, unreadable = 0
+  for shown in codewords {
+    readings = golay.decode_each(shown.xor(jams))
+    changes = readings.signals.xor(shown.signals)
+    unchanged = lanes_where<batch_size>(lane => changes.at(lane).is_clear())
+    right += (unchanged & ~readings.unreadable).count_ones()
+    unreadable += readings.unreadable.count_ones()
+  }
+
+  Tally { right, unreadable, fooled: golay.signal_count - right - unreadable }
 }
 
 // Returns true if the tally is what the code promises for that many crows.

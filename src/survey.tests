@@ -30,6 +30,32 @@ test "the survey tells a right reading from a wrong one" {
   expect try_every_jam(24) == Tally { fooled: 4096 }
 }
 
+// The plain version of `try_jam`, which asks a tower about one word at a time.
+fn plain_try_jam(jam: Shutters) -> Tally {
+  var tally = Tally {}
+  for signal in 0..golay.signal_count {
+    match golay.decode(golay.encode(u32(signal)) ^ jam) {
+      some(reading) if reading.signal == signal => tally.right += 1
+      some(_) => tally.fooled += 1
+      none => tally.unreadable += 1
+    }
+  }
+
+  tally
+}
+
+test "a jam is tallied as it would be a word at a time" (jam: Shutters) {
+  expect try_jam(jam) == plain_try_jam(jam)
+}
+
+test "the batches hold each codeword once" {
+  for signal in 0..golay.signal_count {
+    (batch, lane) = (codewords[signal / batch_size], signal % batch_size)
+    shown = (batch.signals.at(lane).bits() << 12) | batch.checks.at(lane).bits()
+    expect shown == golay.encode(u32(signal))
+  }
+}
+
 test "one bad case breaks the promise" {
   expect Tally { right: 9 }.keeps_promise(3) and Tally { unreadable: 9 }.keeps_promise(4)
   expect not Tally { right: 9, unreadable: 1 }.keeps_promise(3)
