@@ -3,11 +3,12 @@
 // From its highest bit down, a codeword has the twelve bits, eleven check bits and a parity bit.
 // All but the parity bit form the *ring*, a word of the cyclic (23, 12) Golay code. A ring is read
 // as a polynomial whose coefficients are bits, and it's right if the generator divides it.
-part golay_traps, golay_proofs
+part golay_traps, golay_proofs, golay_trap_proofs
 
 import arrays
 import ./halves {
-  Bits, ByRow, Half, Halves, Lanes, Row, choose, half_size, lanes_where, row_size, whole_row,
+  Bits, ByRow, Half, Halves, Lanes, Row, choose, half_size, has_lane, lanes_where, row_size,
+  whole_row,
 }
 
 pub const shutter_count = 24
@@ -51,21 +52,23 @@ pub fn encode(signal: Signal) -> Shutters {
 
 // Returns none if the shutters are unreadable, because no codeword is within three of them.
 pub fn decode(seen: Shutters) -> Reading? {
-  tested claim if result is some(reading) {
+  claim if result is some(reading) {
     reading.mended.count_ones() <= 3 and encode(reading.signal) == seen ^ reading.mended
   }
 
-  tested claim every signal: Signal {
+  claim every signal: Signal {
     if (encode(signal) ^ seen).count_ones() <= 3 {
       result == Reading { signal, mended: encode(signal) ^ seen }
     }
   }
 
-  tested claim same as decode_by_ring
+  claim same as decode_by_ring
   claim never panics
 
   readings = decode_each(Words<1>.filled(seen))
-  if readings.unreadable != 0 { return none }
+  proof halves_agree_with_the_ring(seen)
+  prove readings.at(0)?.bits() == decode_by_ring(seen)?.signal
+  if has_lane(readings.unreadable, 0) { return none }
   signal = readings.signals.at(0).bits()
   Reading { signal, mended: encode(signal) ^ seen }
 }

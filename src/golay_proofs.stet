@@ -22,8 +22,7 @@ pub proof fn codewords_are_eight_apart(a: Signal, b: Signal) {
   require a != b
   claim (encode(a) ^ encode(b)).count_ones() >= 8
 
-  prove encode(a) ^ encode(b) == encode(a ^ b) by bits
-
+  codewords_add(a, b)
   codewords_are_heavy(a ^ b)
 }
 
@@ -49,6 +48,10 @@ proof fn mending_finds_the_jam(signal: Signal, seen: Shutters, errors: Ring) {
   syndrome_shows_only_the_jam(signal, jam)
   light_errors_are_unique(errors, jam >> 1)
   parity_shows_the_last_shutter(signal, jam)
+}
+
+proof fn codewords_add(a: Signal, b: Signal) {
+  claim encode(a) ^ encode(b) == encode(a ^ b) by bits
 }
 
 proof fn codewords_are_heavy(signal: Signal) {

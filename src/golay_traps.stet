@@ -98,6 +98,10 @@ pub inline fn Words.xor<n>(self, other: Words<n>) -> Words<n> {
 // Decodes each word on its own. A tower passes one, and the survey enough to fill a vector.
 // A later step is skipped only if no word needs it.
 pub inline fn decode_each<n>(seen: Words<n>) -> Readings<n> {
+  claim every lane in 0..n {
+    result.at(lane) == trap_in_halves(seen.signals.at(lane), seen.checks.at(lane))
+  }
+
   check_syndromes: Halves<n> = Halves.filled_by(lane => {
     seen.checks.at(lane).xor(check_trap.given_by(seen.signals.at(lane)))
   })
@@ -112,19 +116,32 @@ pub inline fn decode_each<n>(seen: Words<n>) -> Readings<n> {
 
   escaped = lanes_where<n>(lane => flips.at(lane).is_clear() & is_heavy(check_syndromes.at(lane)))
   if escaped == 0 {
+    prove every lane in 0..n { not has_lane(escaped, lane) }
+    prove every lane in 0..n { signal_errors(check_syndromes.at(lane)) == flips.at(lane) }
     return Readings { signals: seen.signals.xor(flips), unreadable: 0 }
   }
 
   // Are they trapped in the signal?
   heavy = lanes_where<n>(lane => is_heavy(signal_syndromes.at(lane)))
   errors = choose(heavy, flips, signal_syndromes)
+  prove every lane in 0..n {
+    has_lane(heavy, lane) or signal_errors(check_syndromes.at(lane)) == signal_syndromes.at(lane)
+  } by {
+    traps_agree(check_syndromes.at(lane))
+  }
 
   // A syndrome's weight is odd if the number of errors is. An odd word is always within three of a
   // codeword, and the one pattern that's left has two errors in the signal and one in the checks.
   even = lanes_where<n>(lane => signal_syndromes.at(lane).weight() & 1 == 0)
   unreadable = escaped & heavy & even
   stubborn = escaped & heavy & ~even
+  proof lanes_combine(escaped, heavy, even)
   if stubborn == 0 {
+    prove every lane in 0..n {
+      signal_errors(check_syndromes.at(lane))
+        == if has_lane(unreadable, lane) { none } else { errors.at(lane) }
+    }
+
     return Readings { signals: seen.signals.xor(errors), unreadable }
   }
 
@@ -133,5 +150,11 @@ pub inline fn decode_each<n>(seen: Words<n>) -> Readings<n> {
     syndrome.xor(signal_trap.given_by(signal_trap.try_flips(syndrome, check_syndromes.at(lane))))
   })
 
-  Readings { signals: seen.signals.xor(choose(stubborn, trapped, errors)), unreadable }
+  mended = choose(stubborn, trapped, errors)
+  prove every lane in 0..n {
+    signal_errors(check_syndromes.at(lane))
+      == if has_lane(unreadable, lane) { none } else { mended.at(lane) }
+  }
+
+  Readings { signals: seen.signals.xor(mended), unreadable }
 }

@@ -41,9 +41,15 @@ pub inline fn Halves.filled<n>(half: Half) -> Halves<n> {
   Halves { uppers: [half.upper; n], lowers: [half.lower; n] }
 }
 
-pub inline fn Halves.filled_by<n>(half_at: fn(Int) -> Half) -> Halves<n> {
+pub inline fn Halves.filled_by<n>(half_at: pure fn(Int) -> Half) -> Halves<n> {
+  claim every at in 0..n { result.at(at) == half_at(at) }
+
   var uppers: [Row; n] = [0; n], lowers: [Row; n] = [0; n]
   for at in 0..n {
+    invariant every done in 0..at {
+      Half { upper: uppers[done], lower: lowers[done] } == half_at(done)
+    }
+
     half = half_at(at)
     uppers[at] = half.upper
     lowers[at] = half.lower
@@ -57,15 +63,22 @@ pub inline fn Halves.at<n>(self, at: Int) -> Half {
 }
 
 pub inline fn Halves.xor<n>(self, other: Halves<n>) -> Halves<n> {
+  claim every lane in 0..n { result.at(lane) == @at(lane).xor(other.at(lane)) }
+
   Halves.filled_by(lane => @at(lane).xor(other.at(lane)))
 }
 
 // Up to 64 places in a `Halves`, one to a bit.
 pub type Lanes = u64
 
-pub inline fn lanes_where<n>(is_wanted: fn(Int) -> Bool) -> Lanes {
+pub inline fn lanes_where<n>(is_wanted: pure fn(Int) -> Bool) -> Lanes {
+  require n <= 64
+  claim every lane in 0..64 { has_lane(result, lane) == (lane < n and is_wanted(lane)) }
+
   var lanes: Lanes = 0
   for lane in 0..n {
+    invariant every at in 0..64 { has_lane(lanes, at) == (at < lane and is_wanted(at)) }
+
     lanes |= if is_wanted(lane) { u64(1) << lane } else { 0 }
   }
 
@@ -75,5 +88,9 @@ pub inline fn lanes_where<n>(is_wanted: fn(Int) -> Bool) -> Lanes {
 pub inline fn has_lane(lanes: Lanes, lane: Int) -> Bool { (lanes >> lane) & 1 == 1 }
 
 pub inline fn choose<n>(lanes: Lanes, inside: Halves<n>, outside: Halves<n>) -> Halves<n> {
+  claim every lane in 0..n {
+    result.at(lane) == if has_lane(lanes, lane) { inside.at(lane) } else { outside.at(lane) }
+  }
+
   Halves.filled_by(lane => if has_lane(lanes, lane) { inside.at(lane) } else { outside.at(lane) })
 }
