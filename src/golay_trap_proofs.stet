@@ -47,7 +47,6 @@ proof fn errors_add_up(syndrome: Half, errors: Half) {
   claim (encode(errors.bits()) ^ syndrome.bits()).count_ones() == error_count(syndrome, errors)
 
   checks_are_given(errors.bits())
-  prove Half.of(errors.bits()) == errors by bits
   weights_add_by_halves(encode(errors.bits()), syndrome)
 }
 
@@ -123,13 +122,11 @@ proof fn halves_agree_with_the_ring(seen: Shutters) {
 
   signal: Signal = seen >> half_size
   checks_are_given(signal)
-  prove seen ^ encode(signal) < 4096 by bits
   syndrome: Bits = seen ^ encode(signal)
   prove check_half(seen).xor(checks_of(signal)) == Half.of(syndrome) by bits
   prove syndrome ^ encode(signal) == seen by bits
   prove Half.of(syndrome).bits() == syndrome by bits
   syndromes_agree(Half.of(syndrome))
-  codewords_pass_through(seen, signal)
   codewords_pass_through(syndrome, signal)
   if signal_errors(Half.of(syndrome)) is some(errors) {
     prove Half.of(signal).xor(errors).bits() == errors.bits() ^ signal by bits
@@ -141,10 +138,7 @@ proof fn codewords_pass_through(seen: Shutters, added: Signal) {
     decode_by_ring(seen ^ encode(added))?.signal == reading.signal ^ added
   }
 
-  if decode_by_ring(seen) is some(reading) {
-    codewords_add(reading.signal, added)
-    prove encode(reading.signal ^ added) ^ (seen ^ encode(added)) == reading.mended
-  }
+  if decode_by_ring(seen) is some(reading) { codewords_add(reading.signal, added) }
 }
 
 proof fn lanes_combine(a: Lanes, b: Lanes, c: Lanes) {

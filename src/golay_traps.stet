@@ -117,7 +117,6 @@ pub inline fn decode_each<n>(seen: Words<n>) -> Readings<n> {
   escaped = lanes_where<n>(lane => flips.at(lane).is_clear() & is_heavy(check_syndromes.at(lane)))
   if escaped == 0 {
     prove every lane in 0..n { not has_lane(escaped, lane) }
-    prove every lane in 0..n { signal_errors(check_syndromes.at(lane)) == flips.at(lane) }
     return Readings { signals: seen.signals.xor(flips), unreadable: 0 }
   }
 
@@ -137,11 +136,6 @@ pub inline fn decode_each<n>(seen: Words<n>) -> Readings<n> {
   stubborn = escaped & heavy & ~even
   proof lanes_combine(escaped, heavy, even)
   if stubborn == 0 {
-    prove every lane in 0..n {
-      signal_errors(check_syndromes.at(lane))
-        == if has_lane(unreadable, lane) { none } else { errors.at(lane) }
-    }
-
     return Readings { signals: seen.signals.xor(errors), unreadable }
   }
 

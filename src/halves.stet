@@ -46,10 +46,6 @@ pub inline fn Halves.filled_by<n>(half_at: pure fn(Int) -> Half) -> Halves<n> {
 
   var uppers: [Row; n] = [0; n], lowers: [Row; n] = [0; n]
   for at in 0..n {
-    invariant every done in 0..at {
-      Half { upper: uppers[done], lower: lowers[done] } == half_at(done)
-    }
-
     half = half_at(at)
     uppers[at] = half.upper
     lowers[at] = half.lower
