@@ -5,7 +5,6 @@
 // as a polynomial whose coefficients are bits, and it's right if the generator divides it.
 part golay_traps, golay_proofs, golay_trap_proofs
 
-import arrays
 import ./halves {
   Bits, ByRow, Half, Halves, Lanes, Row, choose, half_size, has_lane, lanes_where, row_size,
   whole_row,

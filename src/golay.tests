@@ -43,7 +43,7 @@ test "every syndrome is decoded as the ring would decode it" {
   }
 }
 
-fn expect_each_read_alone(words: [Shutters; 64]) {
+fn expect_each_read_alone(words: [Shutters]) {
   readings = decode_each(Words<64> {
     signals: Halves.filled_by(lane => signal_half(words[lane])),
     checks: Halves.filled_by(lane => check_half(words[lane])),
@@ -58,7 +58,7 @@ fn expect_each_read_alone(words: [Shutters; 64]) {
 
 test "words with different errors are read side by side as they would be alone" {
   for batch in 0..64 {
-    expect_each_read_alone(arrays.filled_by(lane => {
+    expect_each_read_alone(List.filled_by(64, lane => {
       encode(u32(lane * 64 + batch)) ^ u32(batch * 64 + lane)
     }))
   }
@@ -72,7 +72,7 @@ test "one word that needs a later step gets it, and leaves the others alone" {
   // These end at each step in turn: in the checks, after a flip, in the signal, lost and stubborn.
   jams: [Shutters; 5] = [0x000_111, 0x100_011, 0x111_000, 0x011_011, 0x011_100]
   (usual, odd_one, at) = (jams[each(0..5)], jams[each(0..5)], each(0, 37, 63))
-  expect_each_read_alone(arrays.filled_by(lane => {
+  expect_each_read_alone(List.filled_by(64, lane => {
     encode(u32(lane * 65)) ^ if lane == at { odd_one } else { usual }
   }))
 }

@@ -22,7 +22,16 @@ const check_trap = Trap.new(signal => checks_of(signal))
 const signal_trap = Trap.new(checks => signal_of(checks))
 
 // A row of ones for a weight that's 2 or 3 modulo 4. In a vector, this beats a test and a choice.
-const inversions: [Row; 64] = arrays.filled_by(weight => if weight % 4 < 2 { 0 } else { whole_row })
+const inversions = inversions_by_weight()
+
+fn inversions_by_weight() -> [Row; 64] {
+  var rows: [Row; 64] = [0; 64]
+  for weight in 0..=half_size {
+    if weight % 4 >= 2 { rows[weight] = whole_row }
+  }
+
+  rows
+}
 
 fn Trap.new(given_by: fn(Bits) -> Half) -> Trap {
   changes: Halves<half_size> = Halves.filled_by(flip => given_by(u32(1) << flip))

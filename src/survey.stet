@@ -1,5 +1,4 @@
 // Tries every codeword against every jam of a given size, and counts what the next tower reads.
-import arrays
 import parallel
 import ./golay { Shutters, Words }
 import ./halves { Halves, lanes_where }
@@ -16,8 +15,14 @@ const most_parts = 512
 // Every codeword, in batches that fill a vector of 64 bytes.
 const batch_size = 64
 
-const codewords: [Words<batch_size>; golay.signal_count / batch_size] =
-  arrays.filled_by(batch => codewords_from(batch * batch_size))
+const batch_count = golay.signal_count / batch_size
+const codewords = all_codewords()
+
+fn all_codewords() -> [Words<batch_size>; batch_count] {
+  var batches = [Words<batch_size>.filled(0); batch_count]
+  for at, edit batch in batches { batch = codewords_from(at * batch_size) }
+  batches
+}
 
 fn codewords_from(first: Size) -> Words<batch_size> {
   Words {
