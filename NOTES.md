@@ -4,6 +4,11 @@
   after it pass on a blot in its place, and nobody asks for it again.
 - "Three crows or fewer on each signal" is taken to mean at each tower, since every tower puts a
   signal right before it passes it on.
+- "Working on the whole word with bit operations" and "no large tables" are taken to allow a word
+  held as four rows of six shutters, and about 1 KB of tables that are each indexed by one row or a
+  weight. They're taken to rule out a table of whole syndromes, and a variable for each shutter.
+- "Watch the next tower recover the signal" is taken to allow a replay by a slower kind of error
+  trapping than the tower's own, since the two always find the same errors.
 
 ## What must always hold
 1. With three crows or fewer on each signal, the proclamation arrives letter for letter.
@@ -14,6 +19,8 @@
 5. I can't roost more crows than I have, and none of my flock goes missing.
 6. Every day's forgery can be made with that day's flock.
 7. Checking every codeword against every jam of up to three shutters takes seconds at most.
+8. The check decodes every jammed word on its own, with the towers' decoder. No word uses another's
+   syndrome or answer.
 
 ## Other rules
 - Crows on a signal that was put right fly home, and can roost again at the next tower. Crows that
@@ -24,5 +31,4 @@
 - The last two days can only be forged by fooling two towers in turn with the same signal.
 - Only signals with crows on them are shown being decoded.
 - The game exits with 0 after q, 130 after Ctrl-C, 1 if there's no terminal and 2 for a bad option.
-- `check --crows N` takes 0 to 24. Past four it only counts, since nothing is promised there, and a
-  large N takes many minutes.
+- `check --crows N` takes 0 to 24. Past four it only counts, since nothing is promised there.

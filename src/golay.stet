@@ -3,6 +3,7 @@
 // From its highest bit down, a codeword has the twelve bits, eleven check bits and a parity bit.
 // All but the parity bit form the *ring*, a word of the cyclic (23, 12) Golay code. A ring is read
 // as a polynomial whose coefficients are bits, and it's right if the generator divides it.
+// The ring defines the code, and the player watches it turn, but towers decode by golay_traps.stet.
 part golay_traps, golay_proofs, golay_trap_proofs
 
 import ./halves {

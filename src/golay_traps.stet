@@ -129,7 +129,7 @@ pub inline fn decode_each<n>(seen: Words<n>) -> Readings<n> {
     return Readings { signals: seen.signals.xor(flips), unreadable: 0 }
   }
 
-  // Are they trapped in the signal?
+  // Are they trapped in the signal? If a word was caught above too, the two answers are the same.
   heavy = lanes_where<n>(lane => is_heavy(signal_syndromes.at(lane)))
   errors = choose(heavy, flips, signal_syndromes)
   prove every lane in 0..n {

@@ -1,4 +1,4 @@
-// Replays a tower's decoding one turn of the ring at a time, so that the player can watch it.
+// Traps the errors that a tower finds one turn of the ring at a time, so that the player can watch.
 import ./golay { Reading, Ring, Shutters, Syndrome, Turns, ring_size }
 
 // The keeper goes round the ring once without trial flips, and if need be once more with them.
