@@ -84,6 +84,23 @@ pub fn Round.send(edit self) {
   require not @has_arrived()
   claim @tower == old @tower + 1 and @slots.size == old @slots.size
   claim every at, slot in old @slots { @slots[at] == Slot { signal: slot.relayed() } }
+
+  // However many crows there are, the next tower decodes what was shown. A lost signal stays lost.
+  claim every at, slot in old @slots {
+    @slots[at].signal == match slot.signal {
+      some(sent) => golay.decode(golay.encode(sent) ^ slot.crows)?.signal
+      none => none
+    }
+  }
+
+  // It never changes more than three shutters to get a reading.
+  claim every at, slot in old @slots {
+    if @slots[at].signal is some(passed_on) {
+      slot.signal is some(sent)
+        and (golay.encode(passed_on) ^ golay.encode(sent) ^ slot.crows).count_ones() <= 3
+    }
+  }
+
   claim every at, slot in old @slots {
     if slot.crows.count_ones() <= 3 { @slots[at].signal == slot.signal }
   }
@@ -100,10 +117,15 @@ pub fn Round.send(edit self) {
 }
 
 // The shutters that look shut from the next tower.
-pub fn Slot.shown(self) -> Shutters? { golay.encode(try @signal) ^ @crows }
+pub fn Slot.shown(self) -> Shutters? {
+  claim if @signal is some(sent) { result == golay.encode(sent) ^ @crows } else { result is none }
+
+  golay.encode(try @signal) ^ @crows
+}
 
 // What the next tower reads. It sees the shutters, and not the signal or the crows.
 pub fn Slot.relayed(self) -> Signal? {
+  claim if @shown() is some(seen) { result == golay.decode(seen)?.signal } else { result is none }
   claim if @crows.count_ones() <= 3 { result == @signal }
   claim if @crows.count_ones() == 4 { result is none }
 

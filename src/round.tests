@@ -47,6 +47,13 @@ test "five crows fool a tower, which passes its mistake on" {
   expect round.text() == " A" and round.flock == 0
 }
 
+test "crows on every shutter show another codeword, which is passed on as it is" {
+  var round = round_of("AB  ", 24)
+  round.roost(1, List.filled_by(24, shutter => shutter))
+  round.send()
+  expect round.text() == "AB~~"
+}
+
 test "a crow has to be called back before it can roost elsewhere" {
   var round = round_of("ABCD", 2)
   round.roost(0, [1, 2])
