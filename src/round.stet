@@ -30,6 +30,12 @@ pub type Round {
 }
   claim @slots.sum(slot => slot.crows.count_ones()) <= @flock
 
+  // No crow is ever in the town, on a lost signal or under a net.
+  claim every slot in @slots {
+    slot.crows == 0
+      or (@tower < town and slot.signal is not none and slot.crows & @nets[@tower].shutters == 0)
+  }
+
 pub table Refusal | message: Str {
   no_crows        | "All your crows are taken. Call one back from a shutter first."
   netted          | "No crow can get under that net. Another tower may be easier."
@@ -39,12 +45,17 @@ pub table Refusal | message: Str {
 
 pub fn Round.new(proclamation: [Signal], flock: Size, nets: [Net; town]) -> Round {
   claim result.flock == flock and result.tower == 0 and result.slots.size == proclamation.size
+  claim result.nets == nets
   claim every at, signal in proclamation { result.slots[at] == Slot { signal } }
 
   Round { slots: proclamation.map(signal => Slot { signal }), tower: 0, flock, nets }
 }
 
-pub fn bit_of(shutter: Shutter) -> Shutters { u32(1) << (golay.shutter_count - 1 - shutter) }
+pub fn bit_of(shutter: Shutter) -> Shutters {
+  claim result == 0x80_0000 >> shutter
+
+  u32(1) << (golay.shutter_count - 1 - shutter)
+}
 
 pub fn Round.has_arrived(self) -> Bool { @tower == town }
 
@@ -52,16 +63,42 @@ pub fn Round.net_on(self, tower: Tower) -> Net {
   if tower == town { :bare } else { @nets[tower] }
 }
 
-pub fn Round.free_crows(self) -> Size { @flock - @slots.sum(slot => slot.crows.count_ones()) }
+pub fn Round.free_crows(self) -> Size {
+  claim result + @slots.sum(slot => slot.crows.count_ones()) == @flock
+
+  @flock - @slots.sum(slot => slot.crows.count_ones())
+}
 
 // Roosts a crow on a shutter, or calls back the one that's there.
 pub fn Round.toggle_crow(edit self, at: Size, shutter: Shutter) {
   require at < @slots.size
-  claim @flock == old @flock and @tower == old @tower
+  spec before = (old @slots)[at]
+  spec is_taken = before.crows & bit_of(shutter) != 0
+  claim @flock == old @flock and @tower == old @tower and @nets == old @nets
   claim if fails {
     @slots == old @slots
   } else {
-    @slots == (old @slots).with_item_at(at, (old @slots[at]).toggled(shutter))
+    @slots
+      == (old @slots).with_item_at(at, Slot { ..before, crows: before.crows ^ bit_of(shutter) })
+  }
+
+  // These are the only reasons to refuse a crow.
+  claim if @tower == town {
+    fails Refusal.too_late
+  } else if before.signal is none {
+    fails Refusal.lost
+  } else if @nets[@tower].shutters & bit_of(shutter) != 0 {
+    fails Refusal.netted
+  } else if not is_taken and old @free_crows() == 0 {
+    fails Refusal.no_crows
+  } else {
+    succeeds
+  }
+
+  // A crow can always be called back, and is then free again.
+  claim if is_taken { succeeds }
+  claim if succeeds {
+    @free_crows() == old @free_crows() + if is_taken { 1 } else { -1 }
   }
 
   if @has_arrived() { fail Refusal.too_late }
@@ -82,7 +119,7 @@ fn Slot.toggled(self, shutter: Shutter) -> Slot {
 // Sends every signal to the next tower.
 pub fn Round.send(edit self) {
   require not @has_arrived()
-  claim @tower == old @tower + 1 and @slots.size == old @slots.size
+  claim @tower == old @tower + 1 and @slots.size == old @slots.size and @nets == old @nets
   claim every at, slot in old @slots { @slots[at] == Slot { signal: slot.relayed() } }
 
   // However many crows there are, the next tower decodes what was shown. A lost signal stays lost.

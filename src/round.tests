@@ -63,6 +63,15 @@ test "a crow has to be called back before it can roost elsewhere" {
   expect round.slots.map(slot => slot.crows) == [bit_of(1), bit_of(1)] and round.free_crows() == 0
 }
 
+test "each net covers the shutters that its title names" {
+  for shutter in 0..golay.shutter_count {
+    (row, column) = (shutter / 6, shutter % 6)
+    covering = Net.all.filter(net => net.shutters & bit_of(shutter) != 0).map(net => net.title)
+    across = ["left netted", "middle netted", "right netted"][column / 2]
+    expect covering == if row == 3 { [across, "bottom netted"] } else { [across] }
+  }
+}
+
 test "a net covers part of one tower" {
   var round = round_of("AB", 9, [:left, :bottom, :bare])
   expect round.toggle_crow(0, each(0, 7, 19)) fails :netted
