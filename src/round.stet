@@ -146,7 +146,13 @@ pub fn Round.send(edit self) {
     if slot.crows.count_ones() == 4 { @slots[at].signal is none }
   }
 
-  claim @flock == old @flock - (old @slots).sum(slot => slot.crows_spent())
+  // More than three crows always harm their signal. They're all spent, and the others all fly home.
+  claim every at, slot in old @slots {
+    (@slots[at].signal != slot.signal) == (slot.crows.count_ones() > 3)
+  }
+
+  claim @flock == old @flock - (old @slots).sum(slot => slot.harmful_crows())
+  claim @free_crows() == @flock
 
   @flock -= @slots.sum(slot => slot.crows_spent())
   @slots = @slots.map(slot => Slot { signal: slot.relayed() })
@@ -165,6 +171,7 @@ pub fn Slot.relayed(self) -> Signal? {
   claim if @shown() is some(seen) { result == golay.decode(seen)?.signal } else { result is none }
   claim if @crows.count_ones() <= 3 { result == @signal }
   claim if @crows.count_ones() == 4 { result is none }
+  claim if @crows.count_ones() > 3 and @signal is not none { result != @signal }
 
   signal = try @signal
   proof if @crows.count_ones() == 4 { golay.four_crows_are_noticed(signal, @crows) }
@@ -175,6 +182,11 @@ pub fn Slot.relayed(self) -> Signal? {
 pub fn Slot.crows_spent(self) -> Size {
   claim result <= @crows.count_ones()
   claim if @crows.count_ones() <= 3 { result == 0 }
+  claim if @signal is not none { result == @harmful_crows() }
 
   if @relayed() == @signal { 0 } else { @crows.count_ones() }
+}
+
+spec fn Slot.harmful_crows(self) -> Int {
+  if @crows.count_ones() > 3 { @crows.count_ones() } else { 0 }
 }

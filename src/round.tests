@@ -54,6 +54,16 @@ test "crows on every shutter show another codeword, which is passed on as it is"
   expect round.text() == "AB~~"
 }
 
+test "a sending spends the crows that did harm, and no others" {
+  var round = round_of("ABCDEFGH", 20)
+  round.roost(0, [0, 1, 2])
+  round.roost(1, [0, 1, 2, 3])
+  round.roost(3, [0, 1, 2, 3, 4])
+  expect round.free_crows() == 8
+  round.send()
+  expect round.text().starts_with("AB▒▒EF") and round.flock == 11 and round.free_crows() == 11
+}
+
 test "a crow has to be called back before it can roost elsewhere" {
   var round = round_of("ABCD", 2)
   round.roost(0, [1, 2])
