@@ -1,4 +1,7 @@
 // One proclamation's passage along the chain of towers, and the crows that lie in wait for it.
+part round_proofs
+
+import ./alphabet
 import ./golay { Shutters, Signal }
 
 // The towers are numbered from the palace, 0, to the town, which only reads.
@@ -62,6 +65,9 @@ pub fn Round.has_arrived(self) -> Bool { @tower == town }
 pub fn Round.net_on(self, tower: Tower) -> Net {
   if tower == town { :bare } else { @nets[tower] }
 }
+
+// The proclamation as its tower has it.
+pub fn Round.text(self) -> Text { alphabet.to_text(@slots.map(slot => slot.signal)) }
 
 pub fn Round.free_crows(self) -> Size {
   claim result + @slots.sum(slot => slot.crows.count_ones()) == @flock

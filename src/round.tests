@@ -1,12 +1,8 @@
-import ./alphabet
-
 const no_nets: [Net; town] = [:bare, :bare, :bare]
 
 fn round_of(text: Str, flock: Size, nets: [Net; town] = no_nets) -> Round {
   Round.new(alphabet.to_signals(text), flock, nets)
 }
-
-fn Round.text(self) -> Text { @slots.map(slot => alphabet.spell(slot.signal)).join("") }
 
 fn Round.roost(edit self, at: Size, shutters: [Shutter]) {
   for shutter in shutters { @toggle_crow(at, shutter) }
@@ -24,6 +20,12 @@ test "three crows on every signal at every tower change nothing, and all fly hom
 
   expect round.has_arrived() and round.free_crows() == 3 * signals.size
   expect round.slots == signals.map(signal => Slot { signal })
+}
+
+test "a proclamation of odd length arrives with a space after it" {
+  three = [Move { at: 1, shutter: 0 }, Move { at: 1, shutter: 9 }, Move { at: 1, shutter: 23 }]
+  expect pass_along("CAW", 9, no_nets, [three, three, three]) == "CAW "
+  expect pass_along("CAW", 9, no_nets, [[], three + [Move { at: 1, shutter: 1 }], []]) is none
 }
 
 test "four crows blot one signal for good" {

@@ -177,11 +177,11 @@ fn quoted(signal: Signal?) -> Text { "\"{alphabet.spell(signal)}\"" }
 fn draw_reckoning(edit frame: Frame, playing: Game) {
   draw_country(edit frame, playing, none)
   score = playing.day().score(playing.round)
-  cry = playing.round.slots.map(slot => alphabet.spell(slot.signal)).join("")
+  cry = playing.round.text()
   put_centered(edit frame, width / 2, 11, "Hear ye, hear ye! \"{cry.trim_end()}\"", art.bold)
   verdict = if score.is_perfect {
     playing.day().triumph[..]
-  } else if cry == playing.day().proclamation.map(signal => alphabet.spell(signal)).join("") {
+  } else if cry == playing.day().start().text() {
     "It arrived letter for letter. The king is pleased."
   } else {
     "The townsfolk scratch their heads."
