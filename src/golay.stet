@@ -105,6 +105,11 @@ pub inline fn syndrome_of(seen: Shutters) -> Syndrome { remainder(seen >> 1) }
 // again with a trial flip of bit 16 or of bit 17.
 pub fn trap(start: Syndrome) -> Catch {
   claim result.errors.count_ones() <= 3 and remainder(result.errors) == start
+  claim result.turns < ring_size and (result.trial == 0 or trial_flips.has(result.trial))
+  claim result.errors == turn_back(
+    result.trial | (turned(start, result.turns) ^ remainder(result.trial)),
+    result.turns,
+  )
   claim never panics
   claim terminates
 

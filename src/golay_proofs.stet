@@ -26,6 +26,24 @@ pub proof fn codewords_are_eight_apart(a: Signal, b: Signal) {
   codewords_are_heavy(a ^ b)
 }
 
+pub proof fn the_ring_catches_what_is_mended(seen: Shutters) {
+  spec found = trap(syndrome_of(seen)).errors << 1
+  claim match decode(seen) {
+    some(reading) => found == reading.mended & ~1
+    none => found.count_ones() == 3 and (seen ^ found).count_ones() % 2 == 1
+  }
+
+  prove decode(seen) == decode_by_ring(seen)
+  only_the_last_shutter_is_added(seen, trap(syndrome_of(seen)).errors)
+}
+
+proof fn only_the_last_shutter_is_added(seen: Shutters, errors: Ring) {
+  spec last = parity(seen ^ (errors << 1))
+  claim ((errors << 1) | last).count_ones() == errors.count_ones() + last by bits
+  claim (errors << 1).count_ones() == errors.count_ones() by bits
+  claim last == (seen ^ (errors << 1)).count_ones() % 2 by bits
+}
+
 proof fn mending_finds_any_jam(seen: Shutters, errors: Ring) {
   require errors.count_ones() <= 3, remainder(errors) == syndrome_of(seen)
   claim every signal: Signal {
@@ -103,7 +121,7 @@ proof fn right_rings_are_codewords(shutters: Shutters) {
 }
 
 // The syndrome of a ring after it has been turned to the left.
-spec fn turned(start: Syndrome, turns: Turns) -> Syndrome {
+pub spec fn turned(start: Syndrome, turns: Turns) -> Syndrome {
   remainder(turn_back(start, ring_size - turns))
 }
 
@@ -117,7 +135,7 @@ spec fn is_light_after_a_flip(syndrome: Syndrome) -> Bool {
   is_light_with(syndrome, 1 << 16) or is_light_with(syndrome, 1 << 17)
 }
 
-proof fn turning(start: Syndrome, turns: Turns) {
+pub proof fn turning(start: Syndrome, turns: Turns) {
   require turns < ring_size
   claim turn(turned(start, turns)) == turned(start, turns + 1) by bits
   claim remainder(turn_back(turned(start, turns), turns)) == start by bits
