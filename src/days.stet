@@ -11,7 +11,7 @@ pub data Day {
   nets: [Net; round.town],
   advice: Text,
   triumph: Text,
-} where proclamation.size == forgery.size
+} where proclamation.size == forgery.size, forgery.size > 0
 
 pub const count = 5
 pub type DayIndex = Int where 0 <= it < count

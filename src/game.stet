@@ -34,8 +34,18 @@ pub type Game {
   pub readonly shows_help: Bool = true,
   best_points: [Int; days.count] = [0; days.count],
 }
+  claim @selected < @round.slots.size and @round.slots.size == days.all[@day_index].forgery.size
+  claim @round.has_arrived() == (@scene is :reckoning | :finale)
+
+  // The keeper on screen sees the shutters that are being sent, and reads what will be passed on.
+  claim if @scene is :watching(working) {
+    @round.slots[@selected].shown() == working.seen
+      and working.reading()?.signal == @round.slots[@selected].relayed()
+  }
 
 pub fn Game.new(day_index: DayIndex) -> Game {
+  claim result.day_index == day_index and result.is_faithful()
+
   var game = Game { day_index, round: days.all[day_index].start() }
   game.start_day(day_index)
   game
@@ -47,6 +57,17 @@ pub fn Game.day(self) -> read Day { days.all[@day_index] }
 pub fn Game.points(self) -> Int { @best_points.sum() }
 
 pub fn Game.act(edit self, action: Action) {
+  // No action changes the king's words unless a signal has more than three crows on it.
+  claim if (old self).is_faithful() and (old self).has_few_crows() { @is_faithful() }
+
+  // No action loses points, or earns any for another day.
+  claim every day in 0..days.count {
+    @best_points[day] == old @best_points[day]
+      or (day == @day_index and @best_points[day] > old @best_points[day])
+  }
+
+  claim never panics
+
   if @shows_help {
     @shows_help = false
     return
@@ -71,19 +92,28 @@ pub fn Game.is_moving(self) -> Bool {
 }
 
 pub fn Game.tick(edit self) {
+  claim identical(self, Game { ..old self, scene: @scene })
+  claim never panics
+
   if edit @scene is :watching(working) { working.advance() }
 }
 
 fn Game.start_day(edit self, day_index: DayIndex) {
+  claim @is_faithful()
+
   @day_index = day_index
-  @round = @day().start()
+  @round = days.all[day_index].start()
   @scene = :roosting
+  @selected = 0
   @cursor = 0
   @notice = ""
   @select_target(0)
 }
 
 fn Game.roost(edit self, action: Action) {
+  proved require @scene is :roosting
+  claim if (old self).is_faithful() and (old self).has_few_crows() { @is_faithful() }
+
   @notice = ""
   match action {
     :up => @move_cursor(-1, 0)
@@ -107,6 +137,9 @@ fn Game.move_cursor(edit self, down: Int, across: Int) {
 
 // Selects the next signal that's still to be forged, if there is one.
 fn Game.select_target(edit self, first: Size) {
+  proved require @scene is not :watching(_)
+  claim identical(self, Game { ..old self, selected: @selected })
+
   for offset in 0..@round.slots.size {
     at = (first + offset) % @round.slots.size
     if @round.slots[at].signal is some(signal) and signal != @day().forgery[at] {
@@ -130,6 +163,8 @@ fn Game.watch_from(edit self, first: Size) {
 }
 
 fn Game.hurry_keeper(edit self) {
+  claim if (old self).is_faithful() and (old self).has_few_crows() { @is_faithful() }
+
   if edit @scene is :watching(working) and not working.is_done {
     working.finish()
   } else {
@@ -138,11 +173,19 @@ fn Game.hurry_keeper(edit self) {
 }
 
 fn Game.pass_on(edit self) {
+  claim if (old self).is_faithful() and (old self).has_few_crows() { @is_faithful() }
+
   @round.send()
-  @scene = :roosting
+  @scene = if @round.has_arrived() { :reckoning } else { :roosting }
   @select_target(0)
   if @round.has_arrived() {
     @best_points[@day_index] = max(@best_points[@day_index], @day().score(@round).points())
-    @scene = :reckoning
   }
+}
+
+// The tower that holds the proclamation has just what the king said.
+spec fn Game.is_faithful(self) -> Bool { @round.holds(days.all[@day_index].proclamation) }
+
+spec fn Game.has_few_crows(self) -> Bool {
+  every slot in @round.slots { slot.crows.count_ones() <= 3 }
 }
