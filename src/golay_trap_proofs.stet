@@ -6,7 +6,7 @@ pub spec fn Readings.at<n>(self, lane: Int) -> Half? {
 }
 
 // What `decode_each` does in one lane.
-spec fn trap_in_halves(signal: Half, checks: Half) -> Half? {
+pub spec fn trap_in_halves(signal: Half, checks: Half) -> Half? {
   signal.xor(try signal_errors(checks.xor(check_trap.given_by(signal))))
 }
 
@@ -131,6 +131,13 @@ proof fn halves_agree_with_the_ring(seen: Shutters) {
   if signal_errors(Half.of(syndrome)) is some(errors) {
     prove Half.of(signal).xor(errors).bits() == errors.bits() ^ signal by bits
   }
+}
+
+pub proof fn halves_agree_with_the_tower(seen: Shutters) {
+  claim trap_in_halves(signal_half(seen), check_half(seen))?.bits() == decode(seen)?.signal
+
+  halves_agree_with_the_ring(seen)
+  prove decode(seen) == decode_by_ring(seen)
 }
 
 proof fn codewords_pass_through(seen: Shutters, added: Signal) {

@@ -1,7 +1,9 @@
 // Tries every codeword against every jam of a given size, and counts what the next tower reads.
+part survey_proofs
+
 import parallel
 import ./golay { Shutters, Words }
-import ./halves { Halves, lanes_where }
+import ./halves { Halves, Lanes, has_lane, lanes_where }
 
 // How many signals were read right, reported as unreadable, and mistaken for another.
 pub data Tally { right: Int = 0, unreadable: Int = 0, fooled: Int = 0 }
@@ -66,17 +68,50 @@ fn try_jams(first: Shutters, count: Size) -> Tally {
 }
 
 simd fn try_jam(jam: Shutters) -> Tally {
+  // Each count is what a tower would make of the 4,096 jammed codewords, one at a time.
+  claim result.counts(jam, 4096)
+
+  // Every batch goes through the decoder, though the code's symmetry would give the same counts.
+  claim golay.decode_each.calls.size == batch_count
+
   jams = Words<batch_size>.filled(jam)
-  var right = 0, unreadable = 0
-  for shown in codewords {
+  var tally = Tally {}
+  for batch, shown in codewords {
+    invariant tally.counts(jam, batch * batch_size)
+    invariant golay.decode_each.calls.size == batch
+
     readings = golay.decode_each(shown.xor(jams))
     changes = readings.signals.xor(shown.signals)
     unchanged = lanes_where<batch_size>(lane => changes.at(lane).is_clear())
-    right += (unchanged & ~readings.unreadable).count_ones()
-    unreadable += readings.unreadable.count_ones()
+    proof lanes_show_outcomes(jam, batch, readings, unchanged)
+    proof lanes_are_counted(jam, batch, unchanged & ~readings.unreadable, :right)
+    proof lanes_are_counted(jam, batch, readings.unreadable, :unreadable)
+    proof lanes_are_counted(jam, batch, ~unchanged & ~readings.unreadable, :fooled)
+    tally.right += (unchanged & ~readings.unreadable).count_ones()
+    tally.unreadable += readings.unreadable.count_ones()
+    tally.fooled += (~unchanged & ~readings.unreadable).count_ones()
   }
 
-  Tally { right, unreadable, fooled: golay.signal_count - right - unreadable }
+  tally
+}
+
+type Outcome = right | unreadable | fooled
+
+spec fn outcome(signal: Int, jam: Shutters) -> Outcome {
+  match golay.decode(golay.encode(u32(signal.floor_mod(4096))) ^ jam) {
+    some(reading) => if reading.signal == signal { :right } else { :fooled }
+    none => :unreadable
+  }
+}
+
+spec fn count_of(wanted: Outcome, jam: Shutters, signals: Int) -> Int {
+  range_list(0, signals).count(signal => outcome(signal, jam) == wanted)
+}
+
+spec fn Tally.counts(self, jam: Shutters, signals: Int) -> Bool {
+  @right == count_of(:right, jam, signals)
+    and @unreadable == count_of(:unreadable, jam, signals)
+    and @fooled == count_of(:fooled, jam, signals)
 }
 
 // Returns true if the tally is what the code promises for that many crows.
