@@ -41,7 +41,10 @@ fn Tally.add(edit self, other: Tally) {
   @fooled += other.fooled
 }
 
-pub fn try_every_jam(crows: Crows) -> Tally {
+pub fn try_every_jam(crows: Crows) -> Tally { add_up_jams(crows, jam => try_jam(jam)) }
+
+// Adds up a tally for each jam with that many crows, on all cores.
+inline fn add_up_jams(crows: Crows, tally_of: pure fn(Shutters) -> Tally) -> Tally {
   jam_count = ways_to_seat(crows, golay.shutter_count)
   runs = jam_count.ceil_div(run_size)
   parallel.fold(
@@ -50,18 +53,18 @@ pub fn try_every_jam(crows: Crows) -> Tally {
     Tally {},
     (edit tally, run) => {
       first = run * run_size
-      tally.add(try_jams(nth_jam(crows, first), min(run_size, jam_count - first)))
+      tally.add(add_up_run(nth_jam(crows, first), min(run_size, jam_count - first), tally_of))
     },
     (edit tally, take part) => tally.add(part),
   )
 }
 
-// Tries every codeword against `count` jams in a row.
-fn try_jams(first: Shutters, count: Size) -> Tally {
+// Adds up the tallies of `count` jams in a row.
+fn add_up_run(first: Shutters, count: Size, tally_of: pure fn(Shutters) -> Tally) -> Tally {
   var tally = Tally {}, jam = first
   for tried in 0..count {
     if tried > 0 { jam = next_jam(jam) }
-    tally.add(try_jam(jam))
+    tally.add(tally_of(jam))
   }
 
   tally

@@ -15,6 +15,29 @@ test "each jam is listed once" {
   expect jams.all(jam => jam.count_ones() == crows)
 }
 
+// Up to five crows, every jam has the same tally, so the counts can't show which ones were tried.
+// These sums would change if one were left out, or tried in place of another.
+fn fingerprint(jam: Shutters) -> Tally {
+  mixed = (jam ^ (jam >> 11)) *% 0x9e37_79b1
+  Tally { right: 1, unreadable: jam, fooled: mixed ^ (mixed >> 15) }
+}
+
+test "the cores between them try each of the 16,777,216 jams once" {
+  set_time_limit(120s)
+  var expected = [Tally {}; 25]
+  for jam in 0..1 << 24 {
+    own = fingerprint(u32(jam))
+    edit sum = expected[jam.count_ones()]
+    sum.right += own.right
+    sum.unreadable += own.unreadable
+    sum.fooled += own.fooled
+  }
+
+  for crows in 0..=24 {
+    expect add_up_jams(crows, jam => fingerprint(jam)) == expected[crows]
+  }
+}
+
 test "the jams of any size are numbered in rising order" (crows: Crows, choice: u32) {
   count = ways_to_seat(crows, golay.shutter_count)
   expect nth_jam(crows, 0) == (u32(1) << crows) - 1
