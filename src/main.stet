@@ -33,11 +33,12 @@ fn print_row(cells: [Text]) {
   _ = Stdout.flush()
 }
 
-fn check(most_crows: survey.Crows) -> u8 {
+// The survey is a parameter so that a test can show what becomes of a faulty one.
+fn check(most_crows: survey.Crows, tally_for: fn(survey.Crows) -> survey.Tally) -> u8 {
   var cases = 0
   print_row(["crows", "cases", "read right", "unreadable", "fooled"])
   for crows in 0..=most_crows {
-    tally = survey.try_every_jam(crows)
+    tally = tally_for(crows)
     counts = [crows, tally.cases(), tally.right, tally.unreadable, tally.fooled]
     print_row(counts.map(count => count.with_commas()))
     if not tally.keeps_promise(crows) { return io.report(1, "crows: the decoder is faulty") }
@@ -72,6 +73,6 @@ fn main() -> u8 {
   options = cli.read<Options>("crows") catch e { return cli.report(e) }
   match options.command {
     none => play(options.day)
-    some(:check(asked)) => check(asked.crows)
+    some(:check(asked)) => check(asked.crows, crows => survey.try_every_jam(crows))
   }
 }

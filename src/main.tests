@@ -15,6 +15,35 @@ test "check prints a row for each number of crows" with scenarios {
   })
 }
 
+// Stands in for towers that keep their promise, but for one case with this many crows.
+fn tally_with_a_slip(crows: survey.Crows, slips_at: survey.Crows) -> survey.Tally {
+  kept = if crows <= 3 { survey.Tally { right: 9 } } else { survey.Tally { unreadable: 9 } }
+  survey.Tally { ..kept, fooled: if crows == slips_at { 1 } else { 0 } }
+}
+
+test "check stops at the row that breaks a promise, and exits with 1" with scenarios {
+  slips_at = each(0..=4)
+  scenarios.run(
+    () => check(5, crows => tally_with_a_slip(crows, slips_at)),
+    autostart: false,
+    () => {
+      ran = run_command("")
+      expect ran.exit_code == 1 and ran.stderr == "crows: the decoder is faulty\n"
+      rows = ran.stdout.lines()
+      expect rows.size == slips_at + 2
+      (right, unreadable) = if slips_at <= 3 { (9, 0) } else { (0, 9) }
+      expect rows[slips_at + 1].words().list().join(" ") == "{slips_at} 10 {right} {unreadable} 1"
+    },
+  )
+}
+
+test "a fooled tower breaks no promise past four crows" with scenarios {
+  scenarios.run(() => check(5, crows => tally_with_a_slip(crows, 5)), autostart: false, () => {
+    ran = run_command("")
+    expect ran.exit_code == 0 and ran.stdout.ends_with("kept their promise in all 55 cases.\n")
+  })
+}
+
 test "a bad command line is refused" with scenarios {
   scenarios.run(main, autostart: false, () => {
     expect run_command("check --crows 25").exit_code == 2
