@@ -1,3 +1,5 @@
+import ./screens
+
 test "a tower shows its shutters, crows, net and cursor without color" {
   var frame = Frame.new((tower_width, 12))
   face = Face {
@@ -21,6 +23,29 @@ test "a tower shows its shutters, crows, net and cursor without color" {
     "│   │   │   │   │   │███│",
     "└xxx┴xxx┴xxx┴xxx┴xxx┴xxx┘",
   ]
+}
+
+test "any tower can be read back from its picture" (
+  shut: Shutters,
+  crows: Shutters,
+  net: round.Net,
+  cursor: Shutter,
+) {
+  var frame = Frame.new((40, 20))
+  draw_tower(edit frame, 7, 3, Face { title: "Palace", shut, crows, netted: net.shutters })
+  draw_cursor(edit frame, 7, 3, cursor)
+  tower = screens.tower_at(frame, 7, 3)
+  expect tower.shut() == shut and tower.open() == shut ^ 0xff_ffff and tower.crows() == crows
+  expect tower.netted() == net.shutters and tower.cursor() == 0x80_0000 >> cursor
+}
+
+test "marks go under their own shutters, and hide none" (shut: Shutters, marked: Shutters) {
+  var frame = Frame.new((40, 20))
+  draw_tower(edit frame, 7, 3, Face { title: "Palace", shut })
+  underline(edit frame, 7, 3, marked, "^^^", alarm)
+  tower = screens.tower_at(frame, 7, 3)
+  expect tower.marked("^^^") == marked and tower.marked("───") == marked ^ 0xff_ffff
+  expect tower.shut() == shut
 }
 
 test "the hills show where the proclamation is, and which towers have nets" {

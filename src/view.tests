@@ -1,0 +1,193 @@
+import ./round
+import ./golay { Shutters }
+import ./screens
+
+fn screen_of(playing: Game) -> Frame {
+  var frame = Frame.new((80, 24))
+  draw(edit frame, playing)
+  frame
+}
+
+// The lines of the screen, without the spaces at their ends.
+fn lines_of(playing: Game) -> List<Text> {
+  screen_of(playing).text().lines().map(line => Text(line.trim_end()))
+}
+
+// The number at the end of the line that has this name in it.
+fn figure_in(frame: Frame, name: Str) -> Int? {
+  text = frame.text()
+  line = try text.lines().first_where(line => line.contains(name))
+  (try line.words().last()).to_int()
+}
+
+// Walks the cursor over the whole tower, and roosts on these shutters.
+fn roost(edit playing: Game, jam: Shutters) {
+  for _ in 0..4 {
+    for _ in 0..6 {
+      if jam & (0x80_0000 >> playing.cursor) != 0 { playing.act(:confirm) }
+      playing.act(:right)
+    }
+
+    playing.act(:down)
+  }
+}
+
+fn started(day: days.DayIndex) -> Game {
+  var playing = Game.new(day)
+  playing.act(:confirm)
+  playing
+}
+
+// The last day has no nets, and enough crows for any of these.
+type Perches = List<round.Shutter> where 1 <= it.size <= 12
+
+fn jam_of(perches: Perches) -> Shutters {
+  var jam: Shutters = 0
+  for shutter in perches { jam |= 0x80_0000 >> shutter }
+  jam
+}
+
+test "the screen shows the jammed signal beside the sketch" (day: days.DayIndex, jam: Shutters) {
+  var playing = started(day)
+  roost(edit playing, jam)
+  frame = screen_of(playing)
+  (sender, sketch) = (screens.tower_at(frame, 1, 10), screens.tower_at(frame, 28, 10))
+  (today, at) = (days.all[day], playing.selected)
+  crows = playing.round.slots[at].crows
+  expect sender.crows() == crows and sender.netted() == today.nets[0].shutters
+  expect sender.shut() == golay.encode(today.proclamation[at]) ^ crows
+  expect sketch.shut() == golay.encode(today.forgery[at]) and sketch.crows() == 0
+  expect figure_in(frame, "Unlike the sketch") == (sender.shut() ^ sketch.shut()).count_ones()
+  expect figure_in(frame, "Crows on this signal") == crows.count_ones()
+
+  free = today.flock - crows.count_ones()
+  expect figure_in(frame, "Free crows") == free
+  expect frame.text().count(`\v/`) + frame.text().count(`/v\`) == today.flock
+}
+
+fn expect_marks_to_match(jam: Shutters) {
+  var playing = started(4)
+  roost(edit playing, jam)
+  playing.act(:send)
+  seen = golay.encode(playing.day().proclamation[playing.selected]) ^ jam
+
+  // Nothing is corrected until the keeper is done.
+  while playing.is_moving() {
+    frame = screen_of(playing)
+    reader = screens.tower_at(frame, 28, 10)
+    expect reader.shut() == seen and reader.marked("^^^") | reader.marked("^?^") == 0
+    expect reader.marked("═══").count_ones() == 11
+    expect reader.marked("???").count_ones()
+      == if frame.text().contains("Stubborn") { 2 } else { 0 }
+    expect figure_in(frame, "Checks that fail") == frame.text().count("●")
+    playing.tick()
+  }
+
+  frame = screen_of(playing)
+  (sender, reader) = (screens.tower_at(frame, 1, 10), screens.tower_at(frame, 28, 10))
+  corrected = reader.marked("^^^") | reader.marked("^?^")
+  expect sender.shut() == seen and sender.crows() == jam
+  expect reader.shut() == seen ^ corrected and reader.crows() == 0
+  expect (figure_in(frame, "Corrected") else 0) == corrected.count_ones()
+  if jam.count_ones() <= 3 { expect corrected == jam }
+
+  at = playing.selected
+  playing.act(:confirm)
+  if playing.round.slots[at].signal is some(passed_on) {
+    expect reader.shut() == golay.encode(passed_on)
+    expect frame.text().contains("Gallows Hill: \"{alphabet.spell(passed_on)}\"")
+    expect frame.text().count("●") == (reader.marked("^^^") & ~1).count_ones()
+  } else {
+    expect corrected == 0 and frame.text().contains("Gallows Hill: \"▒▒\"")
+  }
+}
+
+test "the marks show what the tower corrects, and what it then passes on" (perches: Perches) {
+  expect_marks_to_match(jam_of(perches))
+}
+
+test "so do those for the last shutter, a stubborn jam, a blot and another codeword" {
+  expect_marks_to_match(each(1, 0x02_0202, 0x02_0203, golay.encode(1)))
+}
+
+test "a stubborn jam is shown with its trap, its trial flip and its corrections" {
+  var playing = started(0)
+  roost(edit playing, 0b100000_001000_000010_000000)
+  playing.act(:send)
+  playing.act(:confirm)
+  lines = lines_of(playing)
+  expect lines[6..20] == [
+    " The king said     F L Y   T H E   R O Y A L   H A W K S",
+    " The crows want    F R Y   T H E   R O Y A L   H A W K S",
+    " Palace has        F L Y   T H E   R O Y A L   H A W K S",
+    "                   3v",
+    ` ▄▄▄▄▄ Palace: "FL" ▄▄▄▄▄▄  ▄▄ Gallows Hill: "FL" ▄▄▄`,
+    ` ┌───┬───┬───┬───┬───┬───┐  ┌───┬───┬───┬───┬───┬───┐  The keeper's trap ═══`,
+    ` │/v\│   │   │███│███│   │  │   │   │   │███│███│   │`,
+    ` ├───┼───┼───┼───┼───┼───┤  ├^^^┼═══┼───┼───┼───┼───┤  Turns of the ring     2`,
+    ` │   │   │\v/│███│   │   │  │   │   │███│███│   │   │  Checks that fail      2`,
+    ` ├───┼───┼───┼───┼───┼───┤  ├───┼───┼^?^┼───┼───┼───┤  · · ● · · · · · · ● ·`,
+    ` │   │   │███│███│/v\│   │  │   │   │███│███│   │   │`,
+    ` ├───┼───┼───┼───┼───┼───┤  ├───┼───┼═══┼═══┼^^^┼═══┤  Stubborn! Trial flip ???`,
+    ` │███│███│███│███│███│███│  │███│███│███│███│███│███│  Corrected ^^^         3`,
+    ` └───┴───┴───┴───┴───┴───┘  └═══┴═══┴═══┴═══┴═══┴───┘`,
+  ]
+
+  expect lines[22] == ` Put right: the keeper reads "FL". Your crows fly home.`
+}
+
+test "a lost signal has no shutters, and is cried in the town as a blot" {
+  var playing = started(0)
+  roost(edit playing, 0b1111)
+  for _ in 0..2 { playing.act(:send) }
+  expect lines_of(playing)[8] == " Gallows Hill has  ▒ ▒ Y   T H E   R O Y A L   H A W K S"
+  expect lines_of(playing)[15].starts_with("   This signal is lost.")
+  expect screens.tower_at(screen_of(playing), 1, 10).shut() == 0
+
+  for _ in 0..2 { playing.act(:send) }
+  expect reckoning_of(playing) == [
+    `Hear ye, hear ye! "▒▒Y THE ROYAL HAWKS"`,
+    "The townsfolk scratch their heads.",
+    "Signals forged        0",
+    "Signals spoiled       1",
+    "Spare crows           4",
+    "Points               10",
+  ]
+}
+
+fn reckoning_of(playing: Game) -> List<Text> {
+  lines_of(playing)[10..23].filter(line => not line.is_empty()).map(line => Text(line.trim()))
+}
+
+test "after up to three crows on each signal, the town hears the king's words" {
+  (day, words) = each(
+    (0, "FLY THE ROYAL HAWKS"),
+    (1, "SHOO THE CROWS"),
+    (2, "LOCK EVERY BARN AT DUSK"),
+    (3, "BOW TO THE CROWN"),
+    (4, "KNEEL TO THE KING"),
+  )
+  var playing = started(day)
+  for tower in 1..=3 {
+    for _ in days.all[day].proclamation {
+      roost(edit playing, 0b000001_000100_010000_000000)
+      playing.act(:next_signal)
+    }
+
+    while playing.round.tower < tower { playing.act(:send) }
+  }
+
+  reckoning = reckoning_of(playing)
+  expect reckoning[0] == "Hear ye, hear ye! \"{words}\""
+  expect reckoning[1] == "It arrived letter for letter. The king is pleased."
+  expect figure_in(screen_of(playing), "Spare crows") == playing.day().flock
+  expect playing.points() == 0
+}
+
+test "the keeper says whether it was fooled as the crows wanted" {
+  // Five of the shutters of " A" are enough to turn two spaces into it.
+  fooled = Slot { signal: 0, crows: 0b000000_000001_100011_100000 }
+  expect outcome(fooled, 1) == `Forged! The keeper reads " A", just as the crows wanted.`
+  expect outcome(fooled, 2)
+    == `Fooled! The keeper reads " A" for "  ", though the crows wanted " B".`
+}
