@@ -1,34 +1,4 @@
-import ./golay { Shutters }
-
-// The crows to roost on one signal at each tower.
-type Plan = [Shutters; round.town]
-
-fn cost(plan: Plan) -> Int { plan.sum(jam => jam.count_ones()) }
-
-// Returns the fewest crows that make the next tower read `to` for `from`, if the net allows it.
-fn jam_between(from: Signal, to: Signal, net: Net) -> Shutters? {
-  differing = golay.encode(from) ^ golay.encode(to)
-  if (differing & net.shutters).count_ones() > 3 { return none }
-
-  var jam = differing & ~net.shutters
-  while jam != 0 and (differing ^ jam).count_ones() < 3 { jam &= jam - 1 }
-  jam
-}
-
-// Searches the ways to forge a signal at one tower, or at two by way of any other signal.
-fn cheapest_plan(from: Signal, to: Signal, nets: [Net; round.town]) -> Plan {
-  var plans = List<Plan>()
-  for n in 0..golay.signal_count {
-    for (first, second) in [(0, 1), (0, 2), (1, 2)] {
-      var plan: Plan = [0, 0, 0]
-      plan[first] = jam_between(from, u32(n), nets[first]) else continue
-      plan[second] = jam_between(u32(n), to, nets[second]) else continue
-      plans.push(plan)
-    }
-  }
-
-  plans.min_by(plan => cost(plan)) else panic("that signal can't be forged")
-}
+import ./planner { Plan, cheapest_plan }
 
 fn play(day: Day, plans: [Plan]) -> Score {
   var playing = day.start()
@@ -46,14 +16,28 @@ fn play(day: Day, plans: [Plan]) -> Score {
 }
 
 test "every day's forgery can be made with its flock" {
-  (index, expected) = each((0, 73), (1, 91), (2, 130), (3, 70), (4, 110))
-  day = all[index]
-  plans = List.filled_by(day.forgery.size, at => {
-    cheapest_plan(day.proclamation[at], day.forgery[at], day.nets)
-  })
+  best_points: [Int; count] = [73, 91, 130, 70, 110]
+  index = each(0..count)
+  score = play(all[index], planner.forgery_plans(all[index]))
+  expect score.is_perfect and score.points() == best_points[index]
+}
 
-  score = play(day, plans)
-  expect score.is_perfect and score.points() == expected
+// The fewest crows that make the forgery if no signal fools more than one tower.
+fn cost_with_one_tower_each(day: Day) -> Int? {
+  var total = 0
+  for at, from in day.proclamation {
+    jams = day.nets.filter_map(net => planner.jam_between(from, day.forgery[at], net))
+    total += try jams.map(jam => jam.count_ones()).min()
+  }
+
+  total
+}
+
+test "only the last two days need a signal to fool two towers in turn" {
+  for index, day in all {
+    is_enough = cost_with_one_tower_each(day) is some(crows) and crows <= day.flock
+    expect is_enough == (index < count - 2)
+  }
 }
 
 test "it doesn't pay to stay at home, or to spoil a signal that the crows agree with" {

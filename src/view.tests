@@ -1,3 +1,4 @@
+import ./planner
 import ./round
 import ./golay { Shutters }
 import ./screens
@@ -190,4 +191,59 @@ test "the keeper says whether it was fooled as the crows wanted" {
   expect outcome(fooled, 1) == `Forged! The keeper reads " A", just as the crows wanted.`
   expect outcome(fooled, 2)
     == `Fooled! The keeper reads " A" for "  ", though the crows wanted " B".`
+}
+
+test rank {
+  0   => "the King's Canary"
+  1   => "Fledgling"
+  149 => "Fledgling"
+  150 => "Jackdaw"
+  299 => "Jackdaw"
+  300 => "Master Rook"
+  449 => "Master Rook"
+  450 => "Raven of the Realm"
+}
+
+// Plays the day to its reckoning, by the player's own actions.
+fn follow(edit playing: Game, plans: [planner.Plan]) {
+  for tower in 0..round.town {
+    for at, plan in plans {
+      while playing.selected != at { playing.act(:next_signal) }
+      roost(edit playing, plan[tower])
+    }
+
+    while playing.round.tower == tower { playing.act(:send) }
+  }
+}
+
+test "every rank can be earned" {
+  (forged_days, points, title) = each(
+    (0, 0, "the King's Canary"),
+    (1, 73, "Fledgling"),
+    (2, 164, "Jackdaw"),
+    (4, 364, "Master Rook"),
+    (5, 474, "Raven of the Realm"),
+  )
+  var playing = started(0)
+  for index, day in days.all {
+    follow(edit playing, if index < forged_days { planner.forgery_plans(day) } else { [] })
+    playing.act(:confirm)
+  }
+
+  finale = screen_of(playing).text()
+  expect finale.contains("You scored {points}.") and finale.contains("The flock names you {title}.")
+}
+
+test "a perfect forgery is cried in the town, and earns its bonus" {
+  var playing = started(1)
+  follow(edit playing, planner.forgery_plans(days.all[1]))
+  expect lines_of(playing)[0].ends_with("Day 2 of 5   Score 91")
+  expect reckoning_of(playing) == [
+    `Hear ye, hear ye! "FEED THE CROWS"`,
+    "The square is ankle-deep in breadcrumbs.",
+    "Signals forged        2",
+    "Signals spoiled       0",
+    "Spare crows           1",
+    "Points, with bonus   91",
+  ]
 }
