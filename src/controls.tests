@@ -21,6 +21,36 @@ test "a crow jams its shutter the wrong way" {
   expect screen.contains(`│/v\│   │   │\v/▶███◀   │`) and screen.contains("Free crows            6")
 }
 
+test "each key in the README's table does what it says" {
+  (keys, action) = each(
+    ("\x1b[A", Action.up),
+    ("\x1b[B", :down),
+    ("\x1b[D", :left),
+    ("\x1b[C", :right),
+    ("k", :up),
+    ("j", :down),
+    ("h", :left),
+    ("l", :right),
+    (" ", :confirm),
+    ("\r", :confirm),
+    ("\t", :next_target),
+    ("[", :previous_signal),
+    ("]", :next_signal),
+    ("s", :send),
+    ("r", :restart),
+    ("?", :help),
+  )
+
+  // From here, no two actions have the same effect, and each has some.
+  var typed = Game.new(2)
+  _ = typed.screen_after("\r\t ")
+  var acted = copy typed
+  before = copy typed
+  acted.act(action)
+  _ = typed.screen_after(keys)
+  expect typed == acted and typed != before
+}
+
 test "a window that's too small is asked to grow" {
   var playing = Game.new(0)
   expect playing.screen_after("", each((79, 24), (80, 23))).contains("The crows need 80 by 24.")
