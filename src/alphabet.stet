@@ -19,10 +19,6 @@ pub fn to_signals(text: Str) -> List<Signal> {
 
   var signals = List<Signal>()
   for at in 0..text.size.ceil_div(2) {
-    invariant signals.size == at
-    invariant every done, signal in signals { letters_of(signal) == pair_at(text.bytes, done) }
-    invariant every done in 0..min(2 * at, text.size) { letters.bytes.has(text.bytes[done]) }
-
     second = text.bytes.get(2 * at + 1) else ' '
     signals.push(signal_of(text.bytes[2 * at], second))
   }
@@ -61,15 +57,7 @@ pub fn to_text(signals: [Signal?]) -> Text {
   }
 
   var text = ""
-  for at, signal in signals {
-    invariant if every done in 0..at { signals[done] is not none } {
-      text.size == 2 * at and every done in 0..at {
-        signals[done] is some(bits) and letters_of(bits) == pair_at(text.bytes, done)
-      }
-    }
-
-    text.add(spell(signal))
-  }
+  for signal in signals { text.add(spell(signal)) }
 
   text
 }

@@ -137,7 +137,6 @@ pub proof fn halves_agree_with_the_tower(seen: Shutters) {
   claim trap_in_halves(signal_half(seen), check_half(seen))?.bits() == decode(seen)?.signal
 
   halves_agree_with_the_ring(seen)
-  prove decode(seen) == decode_by_ring(seen)
 }
 
 proof fn codewords_pass_through(seen: Shutters, added: Signal) {

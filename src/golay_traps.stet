@@ -125,7 +125,6 @@ pub inline fn decode_each<n>(seen: Words<n>) -> Readings<n> {
 
   escaped = lanes_where<n>(lane => flips.at(lane).is_clear() & is_heavy(check_syndromes.at(lane)))
   if escaped == 0 {
-    prove every lane in 0..n { not has_lane(escaped, lane) }
     return Readings { signals: seen.signals.xor(flips), unreadable: 0 }
   }
 

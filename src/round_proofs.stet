@@ -15,8 +15,6 @@ pub fn pass_along(text: Str, flock: Size, nets: [Net; town], moves: [List<Move>;
   signals = alphabet.to_signals(text)
   var round = Round.new(signals, flock, nets)
   for tower in 0..town {
-    invariant round.tower == tower and round.holds(signals)
-
     for move in moves[tower] {
       invariant round.tower == tower and round.holds(signals)
 
@@ -30,9 +28,7 @@ pub fn pass_along(text: Str, flock: Size, nets: [Net; town], moves: [List<Move>;
   }
 
   arrived = round.text()
-  prove every at in 0..arrived.size { arrived.bytes[at] == (text.bytes.get(at) else ' ') } by {
-    prove alphabet.pair_at(arrived.bytes, at / 2) == alphabet.pair_at(text.bytes, at / 2)
-  }
+  prove every at in 0..arrived.size { arrived.bytes[at] == (text.bytes.get(at) else ' ') }
 
   arrived
 }

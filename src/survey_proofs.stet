@@ -33,7 +33,6 @@ proof fn lanes_show_outcomes(
   claim shows(~unchanged & ~readings.unreadable, :fooled, jam, batch)
 
   batches_hold_the_codewords(batch)
-  lanes_combine(unchanged, readings.unreadable)
   prove every lane in 0..64 {
     outcome(batch * 64 + lane, jam)
       == if has_lane(readings.unreadable, lane) {
@@ -59,8 +58,6 @@ proof fn batches_hold_the_codewords(batch: Int) {
 
   claim every lane in 0..64 {
     codewords[batch].checks.at(lane) == golay.check_half(golay.encode(u32(batch * 64 + lane)))
-  } by {
-    cases batch
   }
 }
 
@@ -80,16 +77,6 @@ proof fn a_lane_reads_as_a_tower(signal: golay.Signal, jam: Shutters) {
 proof fn halves_differ(half: halves.Half, signal: golay.Signal) {
   claim half.xor(golay.signal_half(golay.encode(signal))).is_clear()
     == (half.bits() == signal) by bits
-}
-
-proof fn lanes_combine(a: Lanes, b: Lanes) {
-  claim every lane in 0..64 {
-    has_lane(a & ~b, lane) == (has_lane(a, lane) and not has_lane(b, lane))
-  } by bits
-
-  claim every lane in 0..64 {
-    has_lane(~a & ~b, lane) == (not has_lane(a, lane) and not has_lane(b, lane))
-  } by bits
 }
 
 proof fn lanes_are_counted(jam: Shutters, batch: Int, lanes: Lanes, wanted: Outcome) {
