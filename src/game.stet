@@ -61,11 +61,7 @@ pub fn Game.act(edit self, action: Action) {
   claim if (old self).is_faithful() and (old self).has_few_crows() { @is_faithful() }
 
   // No action loses points, or earns any for another day.
-  claim every day in 0..days.count {
-    @best_points[day] == old @best_points[day]
-      or (day == @day_index and @best_points[day] > old @best_points[day])
-  }
-
+  claim @keeps_points(old @best_points)
   claim never panics
 
   if @shows_help {
@@ -113,6 +109,7 @@ fn Game.start_day(edit self, day_index: DayIndex) {
 fn Game.roost(edit self, action: Action) {
   proved require @scene is :roosting
   claim if (old self).is_faithful() and (old self).has_few_crows() { @is_faithful() }
+  claim @keeps_points(old @best_points)
 
   @notice = ""
   match action {
@@ -164,6 +161,7 @@ fn Game.watch_from(edit self, first: Size) {
 
 fn Game.hurry_keeper(edit self) {
   claim if (old self).is_faithful() and (old self).has_few_crows() { @is_faithful() }
+  claim @keeps_points(old @best_points)
 
   if edit @scene is :watching(working) and not working.is_done {
     working.finish()
@@ -174,6 +172,7 @@ fn Game.hurry_keeper(edit self) {
 
 fn Game.pass_on(edit self) {
   claim if (old self).is_faithful() and (old self).has_few_crows() { @is_faithful() }
+  claim @keeps_points(old @best_points)
 
   @round.send()
   @scene = if @round.has_arrived() { :reckoning } else { :roosting }
@@ -188,4 +187,10 @@ spec fn Game.is_faithful(self) -> Bool { @round.holds(days.all[@day_index].procl
 
 spec fn Game.has_few_crows(self) -> Bool {
   every slot in @round.slots { slot.crows.count_ones() <= 3 }
+}
+
+spec fn Game.keeps_points(self, before: [Int; days.count]) -> Bool {
+  every day in 0..days.count {
+    @best_points[day] == before[day] or (day == @day_index and @best_points[day] > before[day])
+  }
 }
