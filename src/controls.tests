@@ -56,6 +56,13 @@ test "a window that's too small is asked to grow" {
   expect playing.screen_after("", each((79, 24), (80, 23))).contains("The crows need 80 by 24.")
 }
 
+test "Enter at the request for a larger window doesn't go on from a day" {
+  var playing = Game.new(0)
+  expect playing.screen_after("\rsss").contains("r play this day again")
+  expect playing.screen_after("\r", (79, 24)).contains("Enlarge the window")
+  expect playing.day_index == 0 and playing.scene is :reckoning
+}
+
 test "whatever the player does, there's a screen to show" (
   day: days.DayIndex,
   actions: List<Action>,
