@@ -4,6 +4,10 @@ import ./days
 fn Game.screen_after(edit self, keys: Str, size: (Int, Int) = (80, 24)) -> Text {
   var session = ui.Session.new(size)
   session.send_keys(keys)
+  @screen_in(edit session)
+}
+
+fn Game.screen_in(edit self, edit session: ui.Session) -> Text {
   session.render((edit provider) => with ui.View = edit provider { show(edit self) }).text()
 }
 
@@ -61,6 +65,56 @@ test "Enter at the request for a larger window doesn't go on from a day" {
   expect playing.screen_after("\rsss").contains("r play this day again")
   expect playing.screen_after("\r", (79, 24)).contains("Enlarge the window")
   expect playing.day_index == 0 and playing.scene is :reckoning
+}
+
+type FewColumns = Int where 1 <= it < 80
+type FewRows = Int where 1 <= it < 24
+
+test "the game waits while it's hidden, and then goes on from where it was" (
+  day: days.DayIndex,
+  actions: List<Action>,
+  columns: FewColumns,
+  rows: FewRows,
+) {
+  var playing = Game.new(day), session = ui.Session.new((80, 24))
+  for action in actions { playing.act(action) }
+  _ = playing.screen_in(edit session)
+  var unhidden = copy playing
+
+  // The first key arrives before the smaller window is drawn.
+  session.resize(each((columns, 24), (80, rows)))
+  for key in [" ", "\r", "\t", "j", "l", "]", "s", "r", "?"] {
+    session.send_keys(key)
+    session.advance(turn_time)
+    _ = playing.screen_in(edit session)
+    expect playing == unhidden
+  }
+
+  session.resize((80, 24))
+  session.send_keys("\r")
+  expect playing.screen_in(edit session) == unhidden.screen_after("\r")
+}
+
+test "the keeper stops while the game is hidden, and q still quits" {
+  var playing = Game.new(0), session = ui.Session.new((80, 24))
+  _ = playing.screen_after("\r l l l s")
+  for (size, is_shown) in [
+    ((80, 24), true),
+    ((79, 24), false),
+    ((80, 24), true),
+    ((80, 23), false),
+  ] {
+    session.resize(size)
+    _ = playing.screen_in(edit session)
+    before = copy playing
+    session.advance(turn_time)
+    _ = playing.screen_in(edit session)
+    expect (playing != before) == is_shown
+  }
+
+  session.send_keys("q")
+  _ = playing.screen_in(edit session)
+  expect session.has_quit()
 }
 
 test "whatever the player does, there's a screen to show" (
