@@ -30,5 +30,6 @@
 - A day can be played again until you go on from it, and counts once, at its best. Nothing is saved.
 - The last two days can only be forged by fooling two towers in turn with the same signal.
 - Only signals with crows on them are shown being decoded.
+- In a window that's smaller than 80 by 24, the game waits. q and Ctrl-C still quit.
 - The game exits with 0 after q, 130 after Ctrl-C, 1 if there's no terminal and 2 for a bad option.
 - `check --crows N` takes 0 to 24. Past four it only counts, since nothing is promised there.

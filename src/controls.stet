@@ -9,6 +9,15 @@ const turn_time = 110ms
 
 // This runs again after every event, so the game changes only inside the handlers.
 pub fn show(edit playing: Game) {
+  if ui.is_pressed(:char('q')) { ui.quit() }
+  ui.with_size((columns, rows) => {
+    if view.fits(columns, rows) { handle_events(edit playing) }
+    ui.canvas((edit frame) => view.draw(edit frame, playing))
+  })
+}
+
+// Only a game that the player can see takes keys, or moves with time.
+fn handle_events(edit playing: Game) {
   ui.intercept_keys(event => {
     :key(key, :plain) = event else return false
     playing.act(action_of(key) else return false)
@@ -16,8 +25,6 @@ pub fn show(edit playing: Game) {
   })
 
   if playing.is_moving() and ui.every("turn", turn_time) { playing.tick() }
-  if ui.is_pressed(:char('q')) { ui.quit() }
-  ui.canvas((edit frame) => view.draw(edit frame, playing))
 }
 
 fn action_of(key: tui.Key) -> Action? {

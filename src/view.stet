@@ -33,9 +33,11 @@ const help = """
   such mischief, each spare crow scores 1, and a perfect forgery {days.perfect_bonus}.
   """
 
+pub fn fits(columns: Size, rows: Size) -> Bool { columns >= width and rows >= height }
+
 // Draws the game in the middle of the screen.
 pub fn draw(edit screen: Frame, playing: Game) {
-  if screen.columns < width or screen.rows < height {
+  if not fits(screen.columns, screen.rows) {
     screen.put(0, 0, "The crows need {width} by {height}.", art.plain)
     screen.put(0, 1, "Enlarge the window, or press q.", art.plain)
     return
