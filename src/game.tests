@@ -44,6 +44,18 @@ test "a refusal is explained until the next action" {
   expect game.notice == ""
 }
 
+test "a player whose crows are all spent isn't told to call one back" {
+  var game = after_help(0)
+  for _ in 0..2 {
+    for _ in 0..4 { game.act_all([:confirm, :right]) }
+    game.act(:next_signal)
+  }
+
+  game.act_all([:send, :send, :previous_signal, :previous_signal, :confirm])
+  expect game.round.flock == 0 and game.round.slots[game.selected].signal is not none
+  expect game.notice == "All your crows are spent for the day."
+}
+
 test "a day that's played again keeps its best score" {
   var game = after_help(0)
   for _ in 0..2 {
