@@ -101,6 +101,9 @@ pub fn Round.toggle_crow(edit self, at: Size, shutter: Shutter) {
     succeeds
   }
 
+  // The player is only told to call a crow back if there's one to call.
+  claim if fails Refusal.no_crows { @slots.sum(slot => slot.crows.count_ones()) > 0 }
+
   // A crow can always be called back, and is then free again.
   claim if is_taken { succeeds }
   claim if succeeds {
