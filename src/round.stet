@@ -41,6 +41,7 @@ pub type Round {
 
 pub table Refusal | message: Str {
   no_crows        | "All your crows are taken. Call one back from a shutter first."
+  all_spent       | "All your crows are spent for the day."
   netted          | "No crow can get under that net. Another tower may be easier."
   lost            | "That signal is lost, so there are no shutters to jam."
   too_late        | "The proclamation has already reached the town."
@@ -95,6 +96,8 @@ pub fn Round.toggle_crow(edit self, at: Size, shutter: Shutter) {
     fails Refusal.lost
   } else if @nets[@tower].shutters & bit_of(shutter) != 0 {
     fails Refusal.netted
+  } else if @flock == 0 {
+    fails Refusal.all_spent
   } else if not is_taken and old @free_crows() == 0 {
     fails Refusal.no_crows
   } else {
@@ -113,6 +116,7 @@ pub fn Round.toggle_crow(edit self, at: Size, shutter: Shutter) {
   if @has_arrived() { fail Refusal.too_late }
   if @slots[at].signal is none { fail Refusal.lost }
   if @net_on(@tower).shutters & bit_of(shutter) != 0 { fail Refusal.netted }
+  if @flock == 0 { fail Refusal.all_spent }
   changed = @slots[at].toggled(shutter)
   if changed.crows.count_ones() - @slots[at].crows.count_ones() > @free_crows() {
     fail Refusal.no_crows
