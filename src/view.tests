@@ -156,6 +156,19 @@ test "a lost signal has no shutters, and is cried in the town as a blot" {
   ]
 }
 
+test "the rules say which signals are worth spoiling" {
+  var playing = started(0)
+  playing.act(:next_signal)
+  roost(edit playing, 0b1111)
+  while not playing.round.has_arrived() { playing.act(:send) }
+  expect playing.round.text().starts_with("FL▒▒") and playing.points() == 0
+
+  playing.act(:help)
+  rules = screen_of(playing).text().words().list().join(" ")
+  expect rules.contains("Spoiling one that the crows want changed scores 6")
+  expect rules.contains("spoiling any other scores nothing")
+}
+
 fn reckoning_of(playing: Game) -> List<Text> {
   lines_of(playing)[10..23].filter(line => not line.is_empty()).map(line => Text(line.trim()))
 }
