@@ -29,8 +29,9 @@ const help = """
   a signal within three shutters of its sketch, and the next tower
   will kindly "correct" the rest.
 
-  A forged signal scores {days.forged_points}, and one that you only spoil {days.spoiled_points}. After any
-  such mischief, each spare crow scores 1, and a perfect forgery {days.perfect_bonus}.
+  A forged signal scores {days.forged_points}. Spoiling one that the crows want changed
+  scores {days.spoiled_points}, and spoiling any other scores nothing. If you score, each
+  spare crow adds 1, and a perfect forgery adds {days.perfect_bonus}.
   """
 
 pub fn fits(columns: Size, rows: Size) -> Bool { columns >= width and rows >= height }
