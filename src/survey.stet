@@ -76,6 +76,9 @@ simd fn try_jam(jam: Shutters) -> Tally {
 
   // Every batch goes through the decoder, though the code's symmetry would give the same counts.
   claim golay.decode_each.calls.size == batch_count
+  claim before golay.decode_each<batch_size>(seen) {
+    seen == codewords[golay.decode_each.calls.size].xor(Words<batch_size>.filled(jam))
+  }
 
   jams = Words<batch_size>.filled(jam)
   var tally = Tally {}
