@@ -61,7 +61,8 @@ pub fn Game.act(edit self, action: Action) {
   claim if (old self).is_faithful() and (old self).has_few_crows() { @is_faithful() }
 
   // No action loses points, or earns any for another day.
-  claim @keeps_points(old @best_points)
+  claim @keeps_points(old @best_points, old @day_index)
+  claim @points() >= old @points()
   claim never panics
 
   if @shows_help {
@@ -109,7 +110,7 @@ fn Game.start_day(edit self, day_index: DayIndex) {
 fn Game.roost(edit self, action: Action) {
   proved require @scene is :roosting
   claim if (old self).is_faithful() and (old self).has_few_crows() { @is_faithful() }
-  claim @keeps_points(old @best_points)
+  claim @keeps_points(old @best_points, old @day_index)
 
   @notice = ""
   match action {
@@ -161,7 +162,7 @@ fn Game.watch_from(edit self, first: Size) {
 
 fn Game.hurry_keeper(edit self) {
   claim if (old self).is_faithful() and (old self).has_few_crows() { @is_faithful() }
-  claim @keeps_points(old @best_points)
+  claim @keeps_points(old @best_points, old @day_index)
 
   if edit @scene is :watching(working) and not working.is_done {
     working.finish()
@@ -172,7 +173,7 @@ fn Game.hurry_keeper(edit self) {
 
 fn Game.pass_on(edit self) {
   claim if (old self).is_faithful() and (old self).has_few_crows() { @is_faithful() }
-  claim @keeps_points(old @best_points)
+  claim @keeps_points(old @best_points, old @day_index)
 
   @round.send()
   @scene = if @round.has_arrived() { :reckoning } else { :roosting }
@@ -189,8 +190,8 @@ spec fn Game.has_few_crows(self) -> Bool {
   every slot in @round.slots { slot.crows.count_ones() <= 3 }
 }
 
-spec fn Game.keeps_points(self, before: [Int; days.count]) -> Bool {
+spec fn Game.keeps_points(self, before: [Int; days.count], played: DayIndex) -> Bool {
   every day in 0..days.count {
-    @best_points[day] == before[day] or (day == @day_index and @best_points[day] > before[day])
+    @best_points[day] == before[day] or (day == played and @best_points[day] > before[day])
   }
 }
