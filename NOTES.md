@@ -8,7 +8,14 @@
   held as four rows of six shutters, and about 1 KB of tables that are each indexed by one row or a
   weight. They're taken to rule out a table of whole syndromes, and a variable for each shutter.
 - "Watch the next tower recover the signal" is taken to allow a replay by a slower kind of error
-  trapping than the tower's own, since the two always find the same errors.
+  trapping than the tower's own, since the two always come to the same reading.
+- Should the replay show the twelfth check? It shows the ring's eleven, and not the parity check
+  that covers the bottom right shutter. So one crow there gives "Checks that fail 0" beside
+  "Corrected 1", and with four crows the trap seems to close just before "Unreadable!". A twelfth
+  lamp would explain both.
+- Should `check` count cases with over four crows in its last line? `--crows 5` says that the towers
+  "kept their promise in all 227,143,680 cases", though 174,096,384 of those fooled a tower, where
+  nothing is promised. It could count just those with up to four.
 
 ## What must always hold
 1. With three crows or fewer on each signal, the proclamation arrives letter for letter.
