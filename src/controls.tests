@@ -81,10 +81,12 @@ test "the game waits while it's hidden, and then goes on from where it was" (
   _ = playing.screen_in(edit session)
   var unhidden = copy playing
 
-  // The first key arrives before the smaller window is drawn.
+  // The first key arrives before the smaller window is drawn. Time passes only after that, since a
+  // turn that's already due is taken before term_ui tells the view its new size.
   session.resize(each((columns, 24), (80, rows)))
   for key in [" ", "\r", "\t", "j", "l", "]", "s", "r", "?"] {
     session.send_keys(key)
+    _ = playing.screen_in(edit session)
     session.advance(turn_time)
     _ = playing.screen_in(edit session)
     expect playing == unhidden
