@@ -15,7 +15,17 @@ pub type Keeper {
 
 // What the keeper is looking at. `trapped` are the shutters that now lie in the check bits, and
 // `flipped` those that get a trial flip.
-pub data Look { turns: Turns, syndrome: Syndrome, trapped: Shutters, flipped: Shutters }
+pub data Look {
+  turns: Turns,
+  syndrome: Syndrome,
+  trapped: Shutters,
+  flipped: Shutters,
+  parity: Parity = :unchecked,
+}
+
+// The twelfth check, which the keeper makes last. It fails if an odd number of shutters would be
+// shut once those that the ring caught were put right.
+pub type Parity = unchecked | even | odd
 
 pub fn Keeper.new(seen: Shutters) -> Keeper {
   claim result.seen == seen and result.step == 0 and not result.is_done
@@ -75,16 +85,26 @@ pub fn Keeper.look(self) -> Look {
     for trial in golay.trial_flips { flips |= trial }
   }
 
-  Look {
+  var look = Look {
     turns,
     syndrome,
     trapped: golay.turn_back((1 << golay.check_size) - 1, turns) << 1,
     flipped: golay.turn_back(flips, turns) << 1,
   }
+
+  if @is_done {
+    look.parity = if (@seen ^ look.caught()).count_ones() % 2 == 0 { :even } else { :odd }
+  }
+
+  look
+}
+
+pub fn Look.failed_checks(self) -> Int {
+  @syndrome.count_ones() + if @parity is :odd { 1 } else { 0 }
 }
 
 // The shutters that the failing checks and the trial flip point to.
-spec fn Look.caught(self) -> u32 { (golay.turn_back(@syndrome, @turns) << 1) | @flipped }
+fn Look.caught(self) -> u32 { (golay.turn_back(@syndrome, @turns) << 1) | @flipped }
 
 proof fn a_catch_is_shown(syndrome: Syndrome, trial: Ring, turns: Turns) {
   require trial == 0 or trial == 1 << 16 or trial == 1 << 17

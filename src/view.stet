@@ -5,7 +5,7 @@ import ./art { Face, put_centered }
 import ./days
 import ./game { Game }
 import ./golay { Signal }
-import ./keeper { Keeper }
+import ./keeper { Keeper, Parity }
 import ./round { Slot }
 
 const width = 80
@@ -136,8 +136,9 @@ fn draw_watching(edit frame: Frame, playing: Game, working: Keeper) {
     "The keeper's trap ═══",
     "",
     figure("Turns of the ring", look.turns),
-    figure("Checks that fail", look.syndrome.count_ones()),
+    figure("Checks that fail", look.failed_checks()),
     lamps,
+    panel_line("Parity check", parity_lamp(look.parity)),
     "",
     if look.flipped == 0 { "" } else { "Stubborn! Trial flip ???" },
     if mended == 0 { "" } else { figure("Corrected ^^^", mended.count_ones()) },
@@ -156,6 +157,12 @@ fn draw_watching(edit frame: Frame, playing: Game, working: Keeper) {
   }
 
   draw_keys(edit frame, "enter go on  s skip to the next tower  q quit")
+}
+
+table parity_lamp(parity: Parity) -> Str {
+  :unchecked => "?"
+  :even      => "·"
+  :odd       => "●"
 }
 
 fn outcome(slot: Slot, wanted: Signal) -> Text {
@@ -259,7 +266,9 @@ fn put_letters(edit frame: Frame, left: Int, row: Int, signal: Signal?, style: S
   frame.put(left, row, "{letters[0]} {letters[1]}", style)
 }
 
-fn figure(name: Str, number: Int) -> Text { "{name.pad_end(20)}{"{number}".pad_start(3)}" }
+fn figure(name: Str, number: Int) -> Text { panel_line(name, "{number}") }
+
+fn panel_line(name: Str, value: Str) -> Text { "{name.pad_end(20)}{value.pad_start(3)}" }
 
 fn draw_panel(edit frame: Frame, lines: [Text]) {
   for row, line in lines { frame.put(panel_left, tower_top + 1 + row, line, art.plain) }

@@ -21,6 +21,14 @@ fn figure_in(frame: Frame, name: Str) -> Int? {
   (try line.words().last()).to_int()
 }
 
+// How many of the ring's eleven lamps are lit, and what the twelfth shows.
+fn lamps_in(frame: Frame) -> (Int, Text) {
+  panel = frame.text().lines()[15..17].map(line => line.char_list()[55..].map(c => "{c}").join(""))
+  (ring, parity) = (panel[0], panel[1])
+  expect ring.count("●") + ring.count("·") == 11 and parity.starts_with("Parity check")
+  (ring.count("●"), parity.trim_prefix("Parity check").trim())
+}
+
 // Walks the cursor over the whole tower, and roosts on these shutters.
 fn roost(edit playing: Game, jam: Shutters) {
   for _ in 0..4 {
@@ -81,6 +89,7 @@ fn expect_marks_to_match(jam: Shutters) {
     expect reader.marked("???").count_ones()
       == if frame.text().contains("Stubborn") { 2 } else { 0 }
     expect figure_in(frame, "Checks that fail") == frame.text().count("●")
+    expect lamps_in(frame).1 == "?"
     playing.tick()
   }
 
@@ -92,14 +101,21 @@ fn expect_marks_to_match(jam: Shutters) {
   expect (figure_in(frame, "Corrected") else 0) == corrected.count_ones()
   if jam.count_ones() <= 3 { expect corrected == jam }
 
+  lit = frame.text().count("●")
+  trial_flips = (reader.marked("???") | reader.marked("^?^")).count_ones()
+  expect figure_in(frame, "Checks that fail") == lit
+
   at = playing.selected
   playing.act(:confirm)
   if playing.round.slots[at].signal is some(passed_on) {
     expect reader.shut() == golay.encode(passed_on)
     expect frame.text().contains("Gallows Hill: \"{alphabet.spell(passed_on)}\"")
-    expect frame.text().count("●") == (reader.marked("^^^") & ~1).count_ones()
+    expect lamps_in(frame).0 == (reader.marked("^^^") & ~1).count_ones()
+    expect lamps_in(frame).1 == if corrected & 1 == 1 { "●" } else { "·" }
+    expect lit + trial_flips == corrected.count_ones()
   } else {
     expect corrected == 0 and frame.text().contains("Gallows Hill: \"▒▒\"")
+    expect lamps_in(frame).1 == "●" and lit + trial_flips == 4
   }
 }
 
@@ -128,13 +144,45 @@ test "a stubborn jam is shown with its trap, its trial flip and its corrections"
     ` ├───┼───┼───┼───┼───┼───┤  ├^^^┼═══┼───┼───┼───┼───┤  Turns of the ring     2`,
     ` │   │   │\v/│███│   │   │  │   │   │███│███│   │   │  Checks that fail      2`,
     ` ├───┼───┼───┼───┼───┼───┤  ├───┼───┼^?^┼───┼───┼───┤  · · ● · · · · · · ● ·`,
-    ` │   │   │███│███│/v\│   │  │   │   │███│███│   │   │`,
-    ` ├───┼───┼───┼───┼───┼───┤  ├───┼───┼═══┼═══┼^^^┼═══┤  Stubborn! Trial flip ???`,
-    ` │███│███│███│███│███│███│  │███│███│███│███│███│███│  Corrected ^^^         3`,
-    ` └───┴───┴───┴───┴───┴───┘  └═══┴═══┴═══┴═══┴═══┴───┘`,
+    ` │   │   │███│███│/v\│   │  │   │   │███│███│   │   │  Parity check          ·`,
+    ` ├───┼───┼───┼───┼───┼───┤  ├───┼───┼═══┼═══┼^^^┼═══┤`,
+    ` │███│███│███│███│███│███│  │███│███│███│███│███│███│  Stubborn! Trial flip ???`,
+    ` └───┴───┴───┴───┴───┴───┘  └═══┴═══┴═══┴═══┴═══┴───┘  Corrected ^^^         3`,
   ]
 
   expect lines[22] == ` Put right: the keeper reads "FL". Your crows fly home.`
+}
+
+// The screen once the keeper has finished with the first day's "FL".
+fn replay_of(jam: Shutters) -> Frame {
+  var playing = started(0)
+  roost(edit playing, jam)
+  playing.act(:send)
+  while playing.is_moving() { playing.tick() }
+  screen_of(playing)
+}
+
+test "the twelve lamps account for the corrections" {
+  (jam, turns, lamps, failed, letters) = each(
+    (0b000000_000000_000000_000001, 0, (0, "●"), 1, "FL"),
+    (0b100000_000000_000000_000000, 1, (1, "·"), 1, "FL"),
+    (0b100000_000000_000000_000001, 1, (1, "●"), 2, "FL"),
+    (0b111110_000000_000000_000000, 0, (3, "·"), 3, "&L"),
+  )
+  frame = replay_of(u32(jam))
+  expect figure_in(frame, "Turns of the ring") == turns and lamps_in(frame) == lamps
+  expect figure_in(frame, "Checks that fail") == failed and figure_in(frame, "Corrected") == failed
+  expect frame.text().contains("keeper reads \"{letters}\"")
+  expect frame.text().contains("Fooled!") == (letters != "FL")
+}
+
+test "four crows fail the twelfth check, and nothing is corrected" {
+  jam: Shutters = 0b111100_000000_000000_000000
+  expect_marks_to_match(jam)
+  frame = replay_of(jam)
+  expect figure_in(frame, "Turns of the ring") == 15 and frame.text().contains("Trial flip")
+  expect lamps_in(frame) == (2, "●") and figure_in(frame, "Checks that fail") == 3
+  expect not frame.text().contains("^")
 }
 
 test "a lost signal has no shutters, and is cried in the town as a blot" {
