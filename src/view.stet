@@ -168,7 +168,7 @@ table parity_lamp(parity: Parity) -> Str {
 fn outcome(slot: Slot, wanted: Signal) -> Text {
   relayed = slot.relayed()
   if relayed is none {
-    return "Unreadable! No signal is within three shutters, so the keeper writes a blot."
+    return "Unreadable! It would take four corrections, which is one too many."
   }
 
   if relayed == slot.signal {

@@ -183,6 +183,8 @@ test "four crows fail the twelfth check, and nothing is corrected" {
   expect figure_in(frame, "Turns of the ring") == 15 and frame.text().contains("Trial flip")
   expect lamps_in(frame) == (2, "●") and figure_in(frame, "Checks that fail") == 3
   expect not frame.text().contains("^")
+  expect frame.text().lines()[22]
+    == " Unreadable! It would take four corrections, which is one too many."
 }
 
 test "a lost signal has no shutters, and is cried in the town as a blot" {
