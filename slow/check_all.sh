@@ -34,7 +34,8 @@ crows          cases     read right     unreadable         fooled
    22      1,130,496              0              0      1,130,496
    23         98,304              0              0         98,304
    24          4,096              0              0          4,096
-The towers kept their promise in all 68,719,476,736 cases.
+The towers kept their promise in all 53,047,296 cases of up to four crows.
+Nothing is promised for the other 68,666,429,440.
 END
 )
 [ "$("$PROGRAM" check --crows 24)" = "$expected" ] || { echo "the counts differ"; exit 1; }

@@ -35,18 +35,28 @@ fn print_row(cells: [Text]) {
 
 // The survey is a parameter so that a test can show what becomes of a faulty one.
 fn check(most_crows: survey.Crows, tally_for: fn(survey.Crows) -> survey.Tally) -> u8 {
-  var cases = 0
+  var promised = 0, others = 0
   print_row(["crows", "cases", "read right", "unreadable", "fooled"])
   for crows in 0..=most_crows {
     tally = tally_for(crows)
     counts = [crows, tally.cases(), tally.right, tally.unreadable, tally.fooled]
     print_row(counts.map(count => count.with_commas()))
     if not tally.keeps_promise(crows) { return io.report(1, "crows: the decoder is faulty") }
-    cases += tally.cases()
+    if crows <= survey.most_promised { promised += tally.cases() } else { others += tally.cases() }
   }
 
-  Console.print("The towers kept their promise in all {cases.with_commas()} cases.")
+  print_totals(most_crows, promised, others)
   0
+}
+
+fn print_totals(most_crows: survey.Crows, promised: Int, others: Int) {
+  kept = "The towers kept their promise in all {promised.with_commas()} cases"
+  if most_crows <= survey.most_promised {
+    Console.print("{kept}.")
+  } else {
+    Console.print("{kept} of up to four crows.")
+    Console.print("Nothing is promised for the other {others.with_commas()}.")
+  }
 }
 
 // How long the game has to put the terminal back after a signal such as SIGTERM.

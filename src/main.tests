@@ -37,11 +37,37 @@ test "check stops at the row that breaks a promise, and exits with 1" with scena
   )
 }
 
-test "a fooled tower breaks no promise past four crows" with scenarios {
+test "past four crows, a case neither breaks a promise nor keeps one" with scenarios {
   scenarios.run(() => check(5, crows => tally_with_a_slip(crows, 5)), autostart: false, () => {
     ran = run_command("")
-    expect ran.exit_code == 0 and ran.stdout.ends_with("kept their promise in all 55 cases.\n")
+    expect ran.exit_code == 0
+    expect ran.stdout.lines()[7..] == [
+      "The towers kept their promise in all 45 cases of up to four crows.",
+      "Nothing is promised for the other 10.",
+    ]
   })
+}
+
+test "a second closing line counts all the rows past four, if there are any" with scenarios {
+  most_crows = each(0..=24)
+  scenarios.run(
+    () => check(most_crows, crows => tally_with_a_slip(crows, 24)),
+    autostart: false,
+    () => {
+      ran = run_command("")
+      closing = ran.stdout.lines()[most_crows + 2..]
+      expect ran.exit_code == 0
+      if most_crows <= 4 {
+        expect closing == ["The towers kept their promise in all {9 * (most_crows + 1)} cases."]
+      } else {
+        others = 9 * (most_crows - 4) + if most_crows == 24 { 1 } else { 0 }
+        expect closing == [
+          "The towers kept their promise in all 45 cases of up to four crows.",
+          "Nothing is promised for the other {others}.",
+        ]
+      }
+    },
+  )
 }
 
 test "a bad command line is refused" with scenarios {

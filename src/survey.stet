@@ -10,6 +10,9 @@ pub data Tally { right: Int = 0, unreadable: Int = 0, fooled: Int = 0 }
 
 pub type Crows = Int where 0 <= it <= golay.shutter_count
 
+// Nothing is promised for a signal with more crows than this.
+pub const most_promised = 4
+
 // The cores take the jams in runs. Each is long enough that finding its first jam costs little.
 const run_size = 128
 const most_parts = 512
