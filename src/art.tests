@@ -39,6 +39,21 @@ test "any tower can be read back from its picture" (
   expect tower.netted() == net.shutters and tower.cursor() == 0x80_0000 >> cursor
 }
 
+test "just the crows on shutters that look shut are filled in" (shut: Shutters, crows: Shutters) {
+  var frame = Frame.new((tower_width, 12))
+  draw_tower(edit frame, 0, 0, Face { title: "Palace", shut, crows })
+  for row in 0..4 {
+    var expected = ""
+    for column in 0..6 {
+      is_filled = shut & crows & (0x80_0000 >> (6 * row + column)) != 0
+      expected.add(if is_filled { ` /v\` } else { "    " })
+    }
+
+    filled = screens.row_in_style(frame, 2 + 2 * row, style => style.reverse)
+    expect filled.trim_end() == expected.trim_end()
+  }
+}
+
 test "marks go under their own shutters, and hide none" (shut: Shutters, marked: Shutters) {
   var frame = Frame.new((40, 20))
   draw_tower(edit frame, 7, 3, Face { title: "Palace", shut })

@@ -1,11 +1,19 @@
-// Reads a tower back off the screen, as a player would, without the code that drew it.
-import extra/tui { Frame }
+// Reads towers and colors back off the screen, as a player would, without the code that drew them.
+import extra/tui { Frame, Style }
 import ./golay { Shutters }
 
 pub type Tower { rows: List<List<Char>>, left: Int, top: Int }
 
 pub fn tower_at(frame: Frame, left: Int, top: Int) -> Tower {
   Tower { rows: frame.text().lines().map(line => line.char_list()), left, top }
+}
+
+// One row of the screen, with all that's in another style blanked out.
+pub fn row_in_style(frame: Frame, row: Int, is_wanted: fn(Style) -> Bool) -> Text {
+  runs = frame.runs()
+  runs[row]
+    .map(run => if is_wanted(run.style) { run.text } else { " ".repeat(run.text.char_count()) })
+    .join("")
 }
 
 // The shutters that have this picture at the given offset from their own top left.

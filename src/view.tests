@@ -74,6 +74,54 @@ test "the screen shows the jammed signal beside the sketch" (day: days.DayIndex,
   expect frame.text().count(`\v/`) + frame.text().count(`/v\`) == today.flock
 }
 
+fn highlighted_in(playing: Game) -> Text {
+  screens.row_in_style(screen_of(playing), 8, style => style.reverse).trim_end()
+}
+
+test "on day 2, the next signal is OO, and only it is highlighted" {
+  var playing = started(1)
+  playing.act(:next_signal)
+  expect screen_of(playing).text().contains("Signal 2 of 7")
+  expect lines_of(playing)[8] == " Palace has        S H O O   T H E   C R O W S"
+  expect highlighted_in(playing) == "                       O O"
+}
+
+test "the highlight follows the selected signal, and stays on it for the replay" {
+  var playing = started(each(0..days.count))
+  for _ in playing.day().proclamation {
+    letters = alphabet.spell(playing.day().proclamation[playing.selected]).char_list()
+    expected = "{" ".repeat(19 + 4 * playing.selected)}{letters[0]} {letters[1]}"
+    var watching = copy playing
+    roost(edit watching, 0b111111_000000_000000_000001)
+    watching.act(:send)
+    expect watching.scene is :watching(_)
+    expect highlighted_in(playing) == expected.trim_end()
+    expect highlighted_in(watching) == expected.trim_end()
+    playing.act(:next_signal)
+  }
+}
+
+test "the signals that the crows want changed stand out, and the rest are dim" {
+  (day, changed, kept) = each(
+    (0, "F R", "    Y   T H E   R O Y A L   H A W K S"),
+    (1, "F E E D", "          T H E   C R O W S"),
+    (3, "                            W S", "B O W   T O   T H E   C R O"),
+  )
+  frame = screen_of(started(day))
+  bright = screens.row_in_style(frame, 7, style => style.color is not :usual and not style.dim)
+  dim = screens.row_in_style(frame, 7, style => style.dim)
+  expect bright.trim_end() == "                   {changed}"
+  expect dim.trim_end() == " The crows want    {kept}"
+}
+
+test "a crow is filled in on a shutter that now looks shut, and not on one that looks open" {
+  var playing = started(0)
+  roost(edit playing, 0b100100_000000_000000_000000)
+  expect lines_of(playing)[12].starts_with(` ▶/v\◀   │   │\v/│███│   │`)
+  filled = screens.row_in_style(screen_of(playing), 12, style => style.reverse)
+  expect filled.trim_end() == `  /v\`
+}
+
 fn expect_marks_to_match(jam: Shutters) {
   var playing = started(4)
   roost(edit playing, jam)
