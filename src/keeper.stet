@@ -20,7 +20,7 @@ pub data Look {
   syndrome: Syndrome,
   trapped: Shutters,
   flipped: Shutters,
-  parity: Parity = :unchecked,
+  parity: Parity,
 }
 
 // The twelfth check, which the keeper makes last. It fails if an odd number of shutters would be
@@ -68,7 +68,7 @@ pub fn Keeper.look(self) -> Look {
 
   turns = @step % ring_size
   start = golay.syndrome_of(@seen)
-  var syndrome = start, flips: Ring = 0
+  var syndrome = start, flips: Ring = 0, parity = Parity.unchecked
   for turned in 0..turns {
     invariant syndrome == golay.turned(start, turned)
 
@@ -78,25 +78,22 @@ pub fn Keeper.look(self) -> Look {
 
   if @is_done {
     proof golay.the_ring_catches_what_is_mended(@seen)
-    flips = golay.trap(start).trial
+    found = golay.trap(start)
+    flips = found.trial
     proof a_catch_is_shown(syndrome, flips, turns)
     syndrome ^= golay.syndrome_of(flips << 1)
+    parity = if (@seen ^ (found.errors << 1)).count_ones() % 2 == 0 { :even } else { :odd }
   } else if @step >= ring_size {
     for trial in golay.trial_flips { flips |= trial }
   }
 
-  var look = Look {
+  Look {
     turns,
     syndrome,
     trapped: golay.turn_back((1 << golay.check_size) - 1, turns) << 1,
     flipped: golay.turn_back(flips, turns) << 1,
+    parity,
   }
-
-  if @is_done {
-    look.parity = if (@seen ^ look.caught()).count_ones() % 2 == 0 { :even } else { :odd }
-  }
-
-  look
 }
 
 pub fn Look.failed_checks(self) -> Int {
@@ -104,7 +101,7 @@ pub fn Look.failed_checks(self) -> Int {
 }
 
 // The shutters that the failing checks and the trial flip point to.
-fn Look.caught(self) -> u32 { (golay.turn_back(@syndrome, @turns) << 1) | @flipped }
+spec fn Look.caught(self) -> u32 { (golay.turn_back(@syndrome, @turns) << 1) | @flipped }
 
 proof fn a_catch_is_shown(syndrome: Syndrome, trial: Ring, turns: Turns) {
   require trial == 0 or trial == 1 << 16 or trial == 1 << 17
