@@ -33,6 +33,9 @@ pub proof fn the_ring_catches_what_is_mended(seen: Shutters) {
     none => found.count_ones() == 3 and (seen ^ found).count_ones() % 2 == 1
   }
 
+  claim found.count_ones() + (seen ^ found).count_ones() % 2
+    == (decode(seen)?.mended.count_ones() else 4)
+
   prove decode(seen) == decode_by_ring(seen)
   only_the_last_shutter_is_added(seen, trap(syndrome_of(seen)).errors)
 }

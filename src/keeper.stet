@@ -66,6 +66,18 @@ pub fn Keeper.look(self) -> Look {
   // They all lie in the trap, but for the one that's flipped.
   claim if @is_done { result.caught() & ~result.trapped == result.flipped }
 
+  // The twelfth check is made last, on the shutters as they'd be with the catch put right.
+  claim (result.parity is :unchecked) == not @is_done
+  claim if @is_done {
+    (result.parity is :odd) == ((@seen ^ result.caught()).count_ones() % 2 == 1)
+  }
+
+  // The failed checks and the trial flip add up to the corrections, or to four if it's unreadable.
+  claim if @is_done {
+    result.failed_checks() + (if result.flipped == 0 { 0 } else { 1 })
+      == (golay.decode(@seen)?.mended.count_ones() else 4)
+  }
+
   turns = @step % ring_size
   start = golay.syndrome_of(@seen)
   var syndrome = start, flips: Ring = 0, parity = Parity.unchecked
@@ -97,6 +109,8 @@ pub fn Keeper.look(self) -> Look {
 }
 
 pub fn Look.failed_checks(self) -> Int {
+  claim if @parity is :unchecked { result == @syndrome.count_ones() }
+
   @syndrome.count_ones() + if @parity is :odd { 1 } else { 0 }
 }
 
@@ -111,4 +125,6 @@ proof fn a_catch_is_shown(syndrome: Syndrome, trial: Ring, turns: Turns) {
     == golay.turn_back(trial | rest, turns) << 1 by bits
   claim (golay.turn_back(trial | rest, turns) << 1) & ~(golay.turn_back(2047, turns) << 1)
     == golay.turn_back(trial, turns) << 1 by bits
+  claim (golay.turn_back(trial | rest, turns) << 1).count_ones()
+    == rest.count_ones() + (if golay.turn_back(trial, turns) << 1 == 0 { 0 } else { 1 }) by bits
 }
