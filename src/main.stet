@@ -34,10 +34,20 @@ fn print_row(cells: [Text]) {
 }
 
 // The survey is a parameter so that a test can show what becomes of a faulty one.
-fn check(most_crows: survey.Crows, tally_for: fn(survey.Crows) -> survey.Tally) -> u8 {
+fn check(most_crows: survey.Crows, tally_for: pure fn(survey.Crows) -> survey.Tally) -> u8 {
+  // Just the rows of up to four crows count as promises kept, and the rest are totaled apart.
+  claim before print_totals(most, kept, rest) {
+    most == most_crows
+      and kept == range_list(0, min(most, 4) + 1).sum(crows => tally_for(crows).cases())
+      and rest == range_list(5, most + 1).sum(crows => tally_for(crows).cases())
+  }
+
   var promised = 0, others = 0
   print_row(["crows", "cases", "read right", "unreadable", "fooled"])
   for crows in 0..=most_crows {
+    invariant promised == range_list(0, min(crows, 5)).sum(row => tally_for(row).cases())
+    invariant others == range_list(5, crows).sum(row => tally_for(row).cases())
+
     tally = tally_for(crows)
     counts = [crows, tally.cases(), tally.right, tally.unreadable, tally.fooled]
     print_row(counts.map(count => count.with_commas()))
