@@ -86,7 +86,7 @@ simd fn try_jam(jam: Shutters) -> Tally {
   jams = Words<batch_size>.filled(jam)
   var tally = Tally {}
   for batch, shown in codewords {
-    invariant tally.counts(jam, batch * batch_size)
+    invariant tally.counts(jam, batch * batch_size)  // The batches so far are counted.
     invariant golay.decode_each.calls.size == batch
 
     readings = golay.decode_each(shown.xor(jams))
@@ -94,8 +94,10 @@ simd fn try_jam(jam: Shutters) -> Tally {
     unchanged = lanes_where<batch_size>(lane => changes.at(lane).is_clear())
     proof lanes_show_outcomes(jam, batch, readings, unchanged)
     proof lanes_are_counted(jam, batch, unchanged & ~readings.unreadable, :right)
+
+    // The other two counts follow in the same way. Without these, the proof needs a long search.
     proof lanes_are_counted(jam, batch, readings.unreadable, :unreadable)
-    proof lanes_are_counted(jam, batch, ~unchanged & ~readings.unreadable, :fooled)
+    proof lanes_are_counted(jam, batch, ~unchanged & ~readings.unreadable, :fooled)  // Likewise.
     tally.right += (unchanged & ~readings.unreadable).count_ones()
     tally.unreadable += readings.unreadable.count_ones()
     tally.fooled += (~unchanged & ~readings.unreadable).count_ones()
