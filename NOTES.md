@@ -13,6 +13,9 @@
 9. When the keeper finishes, the checks that fail, plus one for a trial flip, come to the number of
    shutters corrected, or to four if the signal is unreadable.
 10. `check` never counts a case with over four crows as a promise kept.
+11. On any day, following the raven for every signal at every tower makes the perfect forgery, and
+    spends exactly par.
+12. No play makes the perfect forgery with fewer crows than par.
 
 ## Other rules
 - An unreadable signal stays lost. The towers after it pass on a blot in its place, and nobody asks
@@ -28,7 +31,7 @@
 - No crow can roost on a signal that's already lost.
 - Damage to a signal that the crows agree with scores nothing, and loses the perfect bonus.
 - A day can be played again until you go on from it, and counts once, at its best. Nothing is saved.
-- The last two days can only be forged by fooling two towers in turn with the same signal.
+- The last two of the five days can only be forged by fooling two towers in turn with the same signal.
 - Only signals with crows on them are shown being decoded.
 - The replay has a twelfth lamp, for the parity check, which is named and set apart from the ring's
   eleven. The keeper makes that check last, once the trap has closed. Until then its lamp shows `?`,
@@ -46,3 +49,32 @@
 - `check --crows N` takes 0 to 24. Past four it only counts, since nothing is promised there. It
   then ends with two lines: the cases of up to four crows, in which the promise was kept, and the
   total of the other rows.
+
+### A day of your own
+- Each text has 1 to 60 characters of the alphabet, in which a to z count as capitals. The shorter
+  is filled out with spaces at its end. A text may begin with a dash, or be all spaces.
+- These are refused with exit 2 and a reason, terminal or no terminal: one text without the other; a
+  text that's empty or too long; a character outside the alphabet, which is shown; texts that come
+  out the same; anything but three known nets; `--nets` without the texts; and any of the three
+  options with `--day` or `check`.
+- Par is the fewest crows that make the whole forgery, at any of the three towers, around their
+  nets. The flock is par plus three.
+- The heading says "Your own day", and the advice gives the par and the raven's key. Only this day's
+  reckoning has "Par" and "Crows spent". There Enter does nothing, and no finale or rank follows.
+- Everything fits 80 by 24. Rows of over 15 signals slide together to keep the selected one in view,
+  and `«` or `»` shows where there's more. At the reckoning they show their start, and the town's
+  cry is whole. Free crows that don't fit the panel are counted and not drawn.
+
+### The raven
+- While crows can roost, on any day, `a` asks about the selected signal, as this tower has it. He
+  gives the first answer that applies: it's lost; it already reads as the crows want; it can't be
+  forged now, for the nets or for want of crows, counting those that roost; wait, since no cheapest
+  way uses this tower; or his marks for this tower, with the crows needed here and in all.
+- Of the cheapest ways that use this tower, he marks one that keeps the most of the crows already on
+  the signal. Of those, he takes one with the fewest crows here.
+- He moves no crow. A signal's marks stay until the proclamation is sent, he's asked about it again,
+  or the day restarts, so the replay has none. His words stay until the next key.
+- Without color, a mark can be seen, and hides no crow, shutter, net or cursor.
+- Forging a signal that he has marked scores 10 in place of 20, however often he's asked and at
+  whichever tower. His other answers are free, and restarting the day clears the charge.
+- Starting and asking take no wait that a player would notice.
