@@ -38,3 +38,22 @@ pub fn forgery_plans(day: Day) -> List<Plan> {
     cheapest_plan(day.proclamation[at], day.forgery[at], day.nets)
   })
 }
+
+// The fewest crows that forge a signal over towers with these nets, found by following every signal
+// that each tower could be made to read. It gives up on ways of more than `most` crows.
+pub fn fewest_crows(from: Signal, to: Signal, nets: [Net], most: Int = 63) -> Int? {
+  [net, ..] = nets else return if from == to { 0 } else { none }
+  if nets.size == 1 { return jam_between(from, to, net)?.count_ones() }
+
+  var fewest: Int? = none
+  for n in 0..golay.signal_count {
+    here = jam_between(from, u32(n), net)?.count_ones() else continue
+    allowed = min((fewest else most + 1) - 1, most) - here
+    if allowed < 0 { continue }
+    if fewest_crows(u32(n), to, nets[1..], allowed) is some(later) and later <= allowed {
+      fewest = here + later
+    }
+  }
+
+  fewest
+}

@@ -1,0 +1,45 @@
+import ./alphabet
+import ./days
+import ./planner
+
+fn par_of(said: Str, wanted: Str, net: Net) -> Size? {
+  par(alphabet.to_signals(said), alphabet.to_signals(wanted), [net; town])
+}
+
+test par_of {
+  "TAX THE POOR", "TAX THE RICH", :bare  => 14
+  "TAX THE POOR", "TAX THE RICH", :right => 20
+  "NO PIE    ", "NO PIE TAX", :bare      => 10
+  "NO PIE    ", "NO PIE TAX", :left      => 15
+  "NO PIE", "NO PIE", :left              => 0
+}
+
+test "the dearest change takes five crows at each of three towers" {
+  expect par_of("A".repeat(60), "_".repeat(60), :bare) == 450
+}
+
+test "the five days have these pars" {
+  expect days.all.map(day => par(day.proclamation, day.forgery, day.nets) else 0)
+    == [5, 14, 24, 10, 20]
+}
+
+test "par for one signal is what a plain search finds" (
+  said: Signal,
+  wanted: Signal,
+  nets: [Net; town],
+) {
+  expect par([said], [wanted], nets) == planner.fewest_crows(said, wanted, nets)
+}
+
+// The order of the towers makes no difference to par, so this tries each set of nets in one order.
+test "no three nets rule out any forgery" {
+  every_signal = List.filled_by(signal_count, n => Signal(n))
+  for first in 0..Net.all.size {
+    for second in first..Net.all.size {
+      for third in second..Net.all.size {
+        nets = [Net.all[first], Net.all[second], Net.all[third]]
+        expect par(List.filled(signal_count, Signal(0)), every_signal, nets) is not none
+      }
+    }
+  }
+}
