@@ -29,7 +29,7 @@ pub type Round {
   pub readonly slots: List<Slot>,
   pub readonly tower: Tower,
   pub readonly flock: Size,
-  nets: [Net; town],
+  pub readonly nets: [Net; town],
 }
   claim @slots.sum(slot => slot.crows.count_ones()) <= @flock
 

@@ -25,7 +25,7 @@ pub fn step_cost(change: Change, net: Net) -> Cost {
   u8(max(differing.count_ones() - corrected, 0))
 }
 
-fn step_costs(net: Net) -> Costs {
+pub fn step_costs(net: Net) -> Costs {
   List.filled_by(signal_count, change => step_cost(u32(change), net))
 }
 
@@ -44,7 +44,7 @@ pub fn costs_after(nets: [Net; town], tower: Tower) -> Costs {
 }
 
 // Tries every way to share a change between one tower and those after it.
-fn cheapest(change: Change, here: Costs, later: Costs) -> Cost {
+pub fn cheapest(change: Change, here: Costs, later: Costs) -> Cost {
   var fewest: Cost = out_of_reach
   for step in 0..signal_count { fewest = min(fewest, here[step] + later[change ^ u32(step)]) }
   fewest
