@@ -83,6 +83,12 @@ pub fn underline(
   }
 }
 
+// Points up at each shutter that the raven has marked. The upper edge of a net still shows.
+pub fn draw_marks(edit frame: Frame, left: Int, top: Int, marks: Shutters, netted: Shutters) {
+  underline(edit frame, left, top, marks, "▲▲▲", alarm)
+  underline(edit frame, left, top, marks & (netted << columns), "x▲x", alarm)
+}
+
 // Brackets one shutter of a tower that has been drawn.
 pub fn draw_cursor(edit frame: Frame, left: Int, top: Int, shutter: Shutter) {
   (x, y) = place_of(left, top, shutter)

@@ -63,6 +63,24 @@ test "marks go under their own shutters, and hide none" (shut: Shutters, marked:
   expect tower.shut() == shut
 }
 
+test "the raven's marks hide no shutter, crow, net or cursor" (
+  shut: Shutters,
+  crows: Shutters,
+  net: round.Net,
+  cursor: Shutter,
+  marked: Shutters,
+) {
+  var frame = Frame.new((40, 20))
+  marks = marked & ~net.shutters
+  draw_tower(edit frame, 7, 3, Face { title: "Palace", shut, crows, netted: net.shutters })
+  draw_marks(edit frame, 7, 3, marks, net.shutters)
+  draw_cursor(edit frame, 7, 3, cursor)
+  tower = screens.tower_at(frame, 7, 3)
+  expect tower.ravens_marks() == marks and tower.cursor() == 0x80_0000 >> cursor
+  expect tower.shut() == shut and tower.open() == shut ^ 0xff_ffff and tower.crows() == crows
+  expect tower.netted() == net.shutters
+}
+
 test "the hills show where the proclamation is, and which towers have nets" {
   var frame = Frame.new((80, 4)), playing = Round.new([], 0, [:bare, :right, :bare])
   playing.send()

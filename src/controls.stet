@@ -37,6 +37,7 @@ fn action_of(key: tui.Key) -> Action? {
     :char(']') => :next_signal
     :tab => :next_target
     :enter | :char(' ') => :confirm
+    :char('a') => :ask
     :char('s') => :send
     :char('r') => :restart
     :char('?') => :help

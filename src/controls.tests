@@ -40,6 +40,7 @@ test "each key in the README's table does what it says" {
     ("\t", :next_target),
     ("[", :previous_signal),
     ("]", :next_signal),
+    ("a", :ask),
     ("s", :send),
     ("r", :restart),
     ("?", :help),
@@ -84,7 +85,7 @@ test "the game waits while it's hidden, and then goes on from where it was" (
   // The first key arrives before the smaller window is drawn. Time passes only after that, since a
   // turn that's already due is taken before term_ui tells the view its new size.
   session.resize(each((columns, 24), (80, rows)))
-  for key in [" ", "\r", "\t", "j", "l", "]", "s", "r", "?"] {
+  for key in [" ", "\r", "\t", "j", "l", "]", "a", "s", "r", "?"] {
     session.send_keys(key)
     _ = playing.screen_in(edit session)
     session.advance(turn_time)

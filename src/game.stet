@@ -1,8 +1,9 @@
 // The state of a game, and what each of the player's actions does to it. It knows nothing about
 // keys or the screen.
 import ./days { Day, DayIndex }
-import ./golay
+import ./golay { Shutters }
 import ./keeper { Keeper }
+import ./raven
 import ./round { Round, Shutter }
 
 pub const columns = 6
@@ -20,6 +21,7 @@ pub type Action =
   | next_signal
   | next_target
   | confirm
+  | ask
   | send
   | restart
   | help
@@ -33,6 +35,9 @@ pub type Game {
   pub readonly notice: Text = "",
   pub readonly shows_help: Bool = true,
   best_points: [Int; days.count] = [0; days.count],
+
+  // The shutters that the raven has marked at this tower, for each signal that has any.
+  marks: Map<Size, Shutters> = Map(),
 }
   claim @selected < @round.slots.size and @round.slots.size == days.all[@day_index].forgery.size
   claim @round.has_arrived() == (@scene is :reckoning | :finale)
@@ -55,6 +60,9 @@ pub fn Game.day(self) -> read Day { days.all[@day_index] }
 
 // A day that's played again counts once, at its best.
 pub fn Game.points(self) -> Int { @best_points.sum() }
+
+// The raven's marks on the selected signal.
+pub fn Game.selected_marks(self) -> Shutters { @marks.get(@selected) else 0 }
 
 pub fn Game.act(edit self, action: Action) {
   // No action changes the king's words unless a signal has more than three crows on it.
@@ -104,6 +112,7 @@ fn Game.start_day(edit self, day_index: DayIndex) {
   @selected = 0
   @cursor = 0
   @notice = ""
+  @marks.clear()
   @select_target(0)
 }
 
@@ -122,9 +131,21 @@ fn Game.roost(edit self, action: Action) {
     :next_signal => @selected = (@selected + 1) % @round.slots.size
     :next_target => @select_target(@selected + 1)
     :confirm => @round.toggle_crow(@selected, @cursor) catch refusal { @notice = refusal.message }
-    :send => @watch_from(0)
+    :ask => @ask_raven()
+    :send => {
+      @marks.clear()
+      @watch_from(0)
+    }
     :restart | :help => {}
   }
+}
+
+fn Game.ask_raven(edit self) {
+  proved require @scene is :roosting
+
+  answer = raven.ask(@round, @selected, @day().forgery[@selected])
+  @notice = "Raven: {answer.words()}"
+  if answer is :roost(marks, _) { @marks[@selected] = marks }
 }
 
 // The cursor wraps around at the edges.

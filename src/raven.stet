@@ -8,9 +8,22 @@ pub type Answer =
   | lost
   | as_wanted
   | netted
-  | too_few_crows(needed: Size)
+  | too_few_crows(needed: Size, left: Size)
   | wait
   | roost(marks: Shutters, in_all: Size)
+
+pub fn Answer.words(self) -> Text {
+  match self {
+    :lost => "This signal is lost."
+    :as_wanted => "This signal already reads as the crows want."
+    :netted => "It can't be forged now, because of the nets."
+    :too_few_crows(needed, left) =>
+      "It can't be forged now. It takes {needed} crows, and the flock has {left} left."
+    :wait => "No cheapest way uses this tower, so wait."
+    :roost(marks, in_all) =>
+      "Roost on my marks. That's {marks.count_ones()} crows here, and {in_all} in all."
+  }
+}
 
 pub fn ask(playing: Round, at: Size, wanted: Signal) -> Answer {
   require at < playing.slots.size, not playing.has_arrived()
@@ -24,7 +37,7 @@ pub fn ask(playing: Round, at: Size, wanted: Signal) -> Answer {
   change = signal ^ wanted
   in_all = ways.cheapest(change, here, later)
   if in_all == ways.out_of_reach { return :netted }
-  if in_all > playing.flock { return :too_few_crows(in_all) }
+  if in_all > playing.flock { return :too_few_crows(in_all, playing.flock) }
 
   var best: Shutters? = none
   for step in 1..golay.signal_count {

@@ -105,7 +105,7 @@ test "he answers as a plain search does" (
   }
 
   if fewest > flock {
-    expect answer == :too_few_crows(fewest)
+    expect answer == :too_few_crows(fewest, flock)
   } else if most_kept(playing, signal, wanted, fewest) is some(kept) {
     :roost(marks, in_all) = answer else panic("he marked nothing")
     next = Slot { signal, crows: marks }.relayed() else panic("his marks blot the signal")
@@ -137,5 +137,5 @@ test "a lost signal comes before any other answer" {
 test "crows that are roosting count as part of the flock" {
   playing = round_at(0, 0, 5, [:bare; town], 0b11111 << 19)
   expect playing.free_crows() == 0 and ask(playing, 0, 1) is :roost(_, 5)
-  expect ask(round_at(0, 0, 4, [:bare; town], 0), 0, 1) == :too_few_crows(5)
+  expect ask(round_at(0, 0, 4, [:bare; town], 0), 0, 1) == :too_few_crows(5, 4)
 }

@@ -39,6 +39,10 @@ pub fn Tower.crows(self) -> Shutters { @showing(`/v\`, 0, 0) | @showing(`\v/`, 0
 
 pub fn Tower.marked(self, mark: Str) -> Shutters { @showing(mark, 0, 1) }
 
-pub fn Tower.netted(self) -> Shutters { @showing("xxx", 0, -1) & @showing("xxx", 0, 1) }
+pub fn Tower.ravens_marks(self) -> Shutters { @showing("▲", 1, 1) }
+
+pub fn Tower.netted(self) -> Shutters {
+  (@showing("xxx", 0, -1) | @showing("x▲x", 0, -1)) & @showing("xxx", 0, 1)
+}
 
 pub fn Tower.cursor(self) -> Shutters { @showing("▶", -1, 0) & @showing("◀", 3, 0) }

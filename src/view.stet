@@ -78,9 +78,13 @@ fn draw_roosting(edit frame: Frame, playing: Game) {
   var lines: List<Text> = ["Signal {playing.selected + 1} of {playing.round.slots.size}", ""]
   if slot.shown() is some(shut) {
     draw_sender(edit frame, playing, shut)
+    marks = playing.selected_marks()
+    netted = playing.round.net_on(playing.round.tower).shutters
+    art.draw_marks(edit frame, first_tower, tower_top, marks, netted)
     art.draw_cursor(edit frame, first_tower, tower_top, playing.cursor)
     lines.push(figure("Unlike the sketch", (shut ^ sketch.shut).count_ones()))
     lines.push(figure("Crows on this signal", slot.crows.count_ones()))
+    if marks != 0 { lines.push(figure("Raven's marks ▲", marks.count_ones())) }
   } else {
     frame.put(first_tower + 2, tower_top + 5, "This signal is lost.", art.alarm)
   }
@@ -100,7 +104,7 @@ fn draw_roosting(edit frame: Frame, playing: Game) {
 
   draw_keys(
     edit frame,
-    "arrows move  space crow  tab/[/] signal  s send  r restart  ? help  q quit",
+    "arrows  space crow  tab/[/] signal  a raven  s send  r restart  ? help  q quit",
   )
 }
 

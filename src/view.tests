@@ -1,3 +1,4 @@
+import ./game { Action }
 import ./planner
 import ./round
 import ./golay { Shutters }
@@ -357,4 +358,122 @@ test "a perfect forgery is cried in the town, and earns its bonus" {
     "Spare crows           1",
     "Points, with bonus   91",
   ]
+}
+
+// Shutters are given by row and column, from 1 at the top left.
+fn shutters_at(places: [(Int, Int)]) -> Shutters {
+  var shutters: Shutters = 0
+  for (row, column) in places { shutters |= 0x80_0000 >> (6 * (row - 1) + column - 1) }
+  shutters
+}
+
+fn marks_on(playing: Game) -> Shutters {
+  screens.tower_at(screen_of(playing), 1, 10).ravens_marks()
+}
+
+// Asks about a signal, and returns what the raven says.
+fn ask_about(edit playing: Game, at: Size) -> Text {
+  while playing.selected != at { playing.act(:next_signal) }
+  playing.act(:ask)
+  lines_of(playing)[22].trim_prefix(" Raven: ")
+}
+
+fn roost_on_marks(edit playing: Game) {
+  sender = screens.tower_at(screen_of(playing), 1, 10)
+  roost(edit playing, sender.ravens_marks() ^ sender.crows())
+}
+
+fn send_to(edit playing: Game, tower: round.Tower) {
+  while playing.round.tower < tower { playing.act(:send) }
+}
+
+test "the raven's marks keep the crows that they can, move none, and stay" {
+  var playing = started(0)
+  crows = shutters_at([(1, 1), (2, 2), (4, 3)])
+  roost(edit playing, crows)
+  expect ask_about(edit playing, 0) == "Roost on my marks. That's 5 crows here, and 5 in all."
+  marks = marks_on(playing)
+  others = shutters_at([(2, 3), (2, 4), (2, 5), (3, 1), (3, 2), (3, 4)])
+  expect marks.count_ones() == 5 and marks & ~others == shutters_at([(2, 2), (4, 3)])
+  expect figure_in(screen_of(playing), "Raven's marks") == 5
+  expect screens.tower_at(screen_of(playing), 1, 10).crows() == crows
+
+  playing.act(:next_signal)
+  expect marks_on(playing) == 0
+  playing.act(:previous_signal)
+  expect marks_on(playing) == marks
+}
+
+test "marks change when he's asked again, and go at a sending or a restart" {
+  var playing = started(0)
+  _ = ask_about(edit playing, 0)
+  first_marks = marks_on(playing)
+  unmarked =
+    shutters_at([(2, 2), (2, 3), (2, 4), (2, 5), (3, 1), (3, 2), (3, 4), (4, 3)]) ^ first_marks
+  roost(edit playing, unmarked)
+  expect marks_on(playing) == first_marks
+  _ = ask_about(edit playing, 0)
+  expect marks_on(playing).count_ones() == 5 and marks_on(playing) & unmarked == unmarked
+
+  playing.act(each(Action.send, :restart))
+  expect not screen_of(playing).text().contains("▲")
+  send_to(edit playing, 1)
+  expect not screen_of(playing).text().contains("▲")
+}
+
+test "on day 3, he says to wait for one signal, marks the next and has nothing to do on the third" {
+  var playing = started(2)
+  expect ask_about(edit playing, 0) == "No cheapest way uses this tower, so wait."
+  expect marks_on(playing) == 0
+  _ = ask_about(edit playing, 1)
+  expect marks_on(playing) == shutters_at([(1, 5), (2, 6), (3, 2), (4, 2), (4, 5)])
+  expect ask_about(edit playing, 2) == "This signal already reads as the crows want."
+  expect marks_on(playing) == 0
+}
+
+test "at the last tower, a net can rule a signal out" {
+  var playing = started(2)
+  send_to(edit playing, 2)
+  expect ask_about(edit playing, 11) == "It can't be forged now, because of the nets."
+  expect marks_on(playing) == 0
+}
+
+test "on day 5, he leads IN through a garble, or takes 13 crows at the last tower" {
+  var playing = started(4), late = started(4)
+  expect ask_about(edit playing, 7) == "Roost on my marks. That's 5 crows here, and 10 in all."
+  expect marks_on(playing).count_ones() == 5
+  roost_on_marks(edit playing)
+  send_to(edit playing, 1)
+  expect alphabet.spell(playing.round.slots[7].signal) is not "IN" | "RO" | "▒▒"
+  expect ask_about(edit playing, 7) == "Roost on my marks. That's 5 crows here, and 5 in all."
+  expect marks_on(playing).count_ones() == 5
+
+  send_to(edit late, 2)
+  expect ask_about(edit late, 7) == "Roost on my marks. That's 13 crows here, and 13 in all."
+  expect marks_on(late).count_ones() == 13
+}
+
+test "he counts crows that are roosting elsewhere, but not those that are spent" {
+  var playing = started(0)
+  playing.act(:next_signal)
+  roost(edit playing, 0b1111)
+  _ = ask_about(edit playing, 0)
+  expect marks_on(playing).count_ones() == 5 and figure_in(screen_of(playing), "Free crows") == 4
+
+  send_to(edit playing, 1)
+  expect playing.selected == 0 and marks_on(playing) == 0
+  expect ask_about(edit playing, 1) == "This signal is lost."
+  expect ask_about(edit playing, 0)
+    == "It can't be forged now. It takes 5 crows, and the flock has 4 left."
+  expect marks_on(playing) == 0
+}
+
+test "he can only be asked while crows can roost" {
+  var playing = started(0)
+  roost(edit playing, 1)
+  playing.act(:send)
+  send_to(edit playing, each(0, round.town))
+  before = copy playing
+  playing.act(:ask)
+  expect playing == before
 }
