@@ -60,33 +60,37 @@ pub const all: [Day; count] = [
 ]
 
 // Only signals that the crows want changed earn points. One is spoiled if it arrives unreadable, or
-// as something that neither side meant.
+// as something that neither side meant. A forgery earns less if the raven helped, by marking it.
 pub const forged_points = 20
+pub const helped_points = 10
 pub const spoiled_points = 6
 pub const perfect_bonus = 50
 
-pub data Score { forged: Size, spoiled: Size, is_perfect: Bool, spare_crows: Size }
+// `helped` counts those of the forged signals that the raven marked.
+pub data Score { forged: Size, helped: Size, spoiled: Size, is_perfect: Bool, spare_crows: Size }
 
 pub fn Day.start(self) -> Round { Round.new(@proclamation, @flock, @nets) }
 
 // Returns true if the crows want this signal changed.
 pub fn Day.is_target(self, at: Size) -> Bool { @proclamation[at] != @forgery[at] }
 
-// Scores what the town has read.
-pub fn Day.score(self, arrived: Round) -> Score {
-  var forged = 0, spoiled = 0, is_perfect = true
+// Scores what the town has read. `marked` has the place of each signal that the raven has marked.
+pub fn Day.score(self, arrived: Round, marked: Set<Size> = Set()) -> Score {
+  var forged = 0, helped = 0, spoiled = 0, is_perfect = true
   for at, slot in arrived.slots {
     if slot.signal != @forgery[at] { is_perfect = false }
     if not @is_target(at) or slot.signal == @proclamation[at] { continue }
     if slot.signal == @forgery[at] { forged += 1 } else { spoiled += 1 }
+    if slot.signal == @forgery[at] and marked.has(at) { helped += 1 }
   }
 
-  Score { forged, spoiled, is_perfect, spare_crows: arrived.flock }
+  Score { forged, helped, spoiled, is_perfect, spare_crows: arrived.flock }
 }
 
 // Spare crows only count after some mischief, so that it never pays to stay at home.
 pub fn Score.points(self) -> Int {
-  mischief = @forged * forged_points + @spoiled * spoiled_points
+  mischief =
+    (@forged - @helped) * forged_points + @helped * helped_points + @spoiled * spoiled_points
   if mischief == 0 { return 0 }
   mischief + @spare_crows + if @is_perfect { perfect_bonus } else { 0 }
 }

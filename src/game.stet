@@ -38,6 +38,9 @@ pub type Game {
 
   // The shutters that the raven has marked at this tower, for each signal that has any.
   marks: Map<Size, Shutters> = Map(),
+
+  // The signals that he has marked at any tower since the day started.
+  ever_marked: Set<Size> = Set(),
 }
   claim @selected < @round.slots.size and @round.slots.size == days.all[@day_index].forgery.size
   claim @round.has_arrived() == (@scene is :reckoning | :finale)
@@ -60,6 +63,8 @@ pub fn Game.day(self) -> read Day { days.all[@day_index] }
 
 // A day that's played again counts once, at its best.
 pub fn Game.points(self) -> Int { @best_points.sum() }
+
+pub fn Game.score(self) -> days.Score { @day().score(@round, @ever_marked) }
 
 // The raven's marks on the selected signal.
 pub fn Game.selected_marks(self) -> Shutters { @marks.get(@selected) else 0 }
@@ -113,6 +118,7 @@ fn Game.start_day(edit self, day_index: DayIndex) {
   @cursor = 0
   @notice = ""
   @marks.clear()
+  @ever_marked.clear()
   @select_target(0)
 }
 
@@ -145,7 +151,10 @@ fn Game.ask_raven(edit self) {
 
   answer = raven.ask(@round, @selected, @day().forgery[@selected])
   @notice = "Raven: {answer.words()}"
-  if answer is :roost(marks, _) { @marks[@selected] = marks }
+  if answer is :roost(marks, _) {
+    @marks[@selected] = marks
+    @ever_marked.add(@selected)
+  }
 }
 
 // The cursor wraps around at the edges.
@@ -200,7 +209,7 @@ fn Game.pass_on(edit self) {
   @scene = if @round.has_arrived() { :reckoning } else { :roosting }
   @select_target(0)
   if @round.has_arrived() {
-    @best_points[@day_index] = max(@best_points[@day_index], @day().score(@round).points())
+    @best_points[@day_index] = max(@best_points[@day_index], @score().points())
   }
 }
 

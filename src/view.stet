@@ -32,6 +32,9 @@ const help = """
   A forged signal scores {days.forged_points}. Spoiling one that the crows want changed
   scores {days.spoiled_points}, and spoiling any other scores nothing. If you score, each
   spare crow adds 1, and a perfect forgery adds {days.perfect_bonus}.
+
+  Press a to ask the old raven about a signal. Once he has marked its
+  shutters, forging it scores {days.helped_points}. His other answers are free.
   """
 
 pub fn fits(columns: Size, rows: Size) -> Bool { columns >= width and rows >= height }
@@ -59,9 +62,9 @@ fn draw_scene(edit frame: Frame, playing: Game) {
 }
 
 fn draw_help(edit frame: Frame) {
-  put_centered(edit frame, width / 2, 1, `\v/        \v/    /v\            \v/`, art.crow)
-  put_centered(edit frame, width / 2, 3, "CROWS ON THE SHUTTER TELEGRAPH", art.bold)
-  for row, line in help.lines() { frame.put(6, 6 + row, line, art.plain) }
+  put_centered(edit frame, width / 2, 0, `\v/        \v/    /v\            \v/`, art.crow)
+  put_centered(edit frame, width / 2, 2, "CROWS ON THE SHUTTER TELEGRAPH", art.bold)
+  for row, line in help.lines() { frame.put(6, 4 + row, line, art.plain) }
   draw_keys(edit frame, "enter play  q quit")
 }
 
@@ -190,7 +193,7 @@ fn quoted(signal: Signal?) -> Text { "\"{alphabet.spell(signal)}\"" }
 
 fn draw_reckoning(edit frame: Frame, playing: Game) {
   draw_country(edit frame, playing, none)
-  score = playing.day().score(playing.round)
+  score = playing.score()
   cry = playing.round.text()
   put_centered(edit frame, width / 2, 11, "Hear ye, hear ye! \"{cry.trim_end()}\"", art.bold)
   verdict = if score.is_perfect {

@@ -477,3 +477,69 @@ test "he can only be asked while crows can roost" {
   playing.act(:ask)
   expect playing == before
 }
+
+// Asks about every signal at every tower, and roosts on his marks.
+fn follow_the_raven(edit playing: Game) {
+  for tower in 1..=round.town {
+    for at in 0..playing.round.slots.size {
+      _ = ask_about(edit playing, at)
+      roost_on_marks(edit playing)
+    }
+
+    send_to(edit playing, tower)
+  }
+}
+
+test "a signal that he has marked scores 10, however often he's asked, until the day restarts" {
+  var playing = started(0)
+  roost(edit playing, shutters_at([(1, 1), (2, 2), (4, 3)]))
+  for _ in 0..each(1, 3) { _ = ask_about(edit playing, 0) }
+  marks = marks_on(playing)
+  roost_on_marks(edit playing)
+  send_to(edit playing, round.town)
+  expect playing.points() == 63 and figure_in(screen_of(playing), "Points") == 63
+
+  playing.act(:restart)
+  roost(edit playing, marks)
+  send_to(edit playing, round.town)
+  expect playing.points() == 73 and figure_in(screen_of(playing), "Points") == 73
+}
+
+test "the charge follows a signal to a later tower, but not into the next day" {
+  var playing = started(0)
+  _ = ask_about(edit playing, 0)
+  follow(edit playing, [[0, 0, marks_on(playing)]])
+  expect playing.points() == 63
+
+  playing.act(:confirm)
+  follow(edit playing, planner.forgery_plans(days.all[1]))
+  expect playing.points() == 63 + 91
+}
+
+test "a marked signal that's only spoiled still scores 6" {
+  var playing = started(0)
+  _ = ask_about(edit playing, 0)
+  follow(edit playing, [[0b1111, 0, 0]])
+  expect playing.points() == 6 + 4
+}
+
+test "his other answers are free" {
+  var playing = started(2)
+  for at in 0..3 { _ = ask_about(edit playing, at) }
+  follow(edit playing, planner.forgery_plans(days.all[2]))
+  expect playing.points() == 120
+}
+
+test "following him on day 5 is charged once for each signal, though one takes two towers" {
+  var playing = started(4)
+  follow_the_raven(edit playing)
+  expect playing.points() == 80
+}
+
+test "the rules and the line of keys mention the raven" {
+  rules = screen_of(Game.new(0)).text().words().list().join(" ")
+  expect rules.contains("Press a to ask the old raven about a signal.")
+  expect rules.contains("forging it scores 10. His other answers are free. enter play")
+  expect lines_of(started(0))[23]
+    == " arrows  space crow  tab/[/] signal  a raven  s send  r restart  ? help  q quit"
+}
