@@ -9,6 +9,8 @@ pub const blot = "▒▒"
 
 pub data NotInAlphabet { byte: u8 }
 
+pub fn has(letter: Char) -> Bool { letters.chars.any(known => known == letter) }
+
 // If the text has an odd number of letters, the last signal ends in a space.
 pub fn to_signals(text: Str) -> List<Signal> {
   claim succeeds == is_in_alphabet(text.bytes)
