@@ -71,6 +71,8 @@ pub data Score { forged: Size, helped: Size, spoiled: Size, is_perfect: Bool, sp
 
 pub fn Day.start(self) -> Round { Round.new(@proclamation, @flock, @nets) }
 
+pub fn Day.crows_spent(self, playing: Round) -> Int { @flock - playing.flock }
+
 // Returns true if the crows want this signal changed.
 pub fn Day.is_target(self, at: Size) -> Bool { @proclamation[at] != @forgery[at] }
 

@@ -3,6 +3,7 @@
 import ./days { Day, DayIndex }
 import ./golay { Shutters }
 import ./keeper { Keeper }
+import ./own_day { OwnDay }
 import ./raven
 import ./round { Round, Shutter }
 
@@ -27,6 +28,8 @@ pub type Action =
   | help
 
 pub type Game {
+  // A day of the player's own is the first and only day of its game.
+  pub readonly own: OwnDay? = none,
   pub readonly day_index: DayIndex,
   pub readonly round: Round,
   pub readonly scene: Scene = :roosting,
@@ -42,7 +45,7 @@ pub type Game {
   // The signals that he has marked at any tower since the day started.
   ever_marked: Set<Size> = Set(),
 }
-  claim @selected < @round.slots.size and @round.slots.size == days.all[@day_index].forgery.size
+  claim @selected < @round.slots.size and @round.slots.size == day_of(@own, @day_index).forgery.size
   claim @round.has_arrived() == (@scene is :reckoning | :finale)
 
   // The keeper on screen sees the shutters that are being sent, and reads what will be passed on.
@@ -59,7 +62,19 @@ pub fn Game.new(day_index: DayIndex) -> Game {
   game
 }
 
-pub fn Game.day(self) -> read Day { days.all[@day_index] }
+pub fn Game.of_own_day(take own: OwnDay) -> Game {
+  claim result.own == own and result.is_faithful()
+
+  var game = Game { day_index: 0, round: own.day.start(), own }
+  game.start_day(0)
+  game
+}
+
+pub fn Game.day(self) -> read Day { day_of(@own, @day_index) }
+
+fn day_of(own: OwnDay?, day_index: DayIndex) -> read Day {
+  if own is some(made) { made.day } else { days.all[day_index] }
+}
 
 // A day that's played again counts once, at its best.
 pub fn Game.points(self) -> Int { @best_points.sum() }
@@ -89,7 +104,7 @@ pub fn Game.act(edit self, action: Action) {
     (:roosting, _) => @roost(action)
     (:watching(_), :confirm) => @hurry_keeper()
     (:watching(_), :send) => @pass_on()
-    (:reckoning, :confirm) => {
+    (:reckoning, :confirm) if @own is none => {
       if DayIndex.of(@day_index + 1) is some(next) { @start_day(next) } else { @scene = :finale }
     }
     (:watching(_) | :reckoning | :finale, _) => {}
@@ -112,7 +127,7 @@ fn Game.start_day(edit self, day_index: DayIndex) {
   claim @is_faithful()
 
   @day_index = day_index
-  @round = days.all[day_index].start()
+  @round = day_of(@own, day_index).start()
   @scene = :roosting
   @selected = 0
   @cursor = 0
@@ -214,7 +229,7 @@ fn Game.pass_on(edit self) {
 }
 
 // The tower that holds the proclamation has just what the king said.
-spec fn Game.is_faithful(self) -> Bool { @round.holds(days.all[@day_index].proclamation) }
+spec fn Game.is_faithful(self) -> Bool { @round.holds(@day().proclamation) }
 
 spec fn Game.has_few_crows(self) -> Bool {
   every slot in @round.slots { slot.crows.count_ones() <= 3 }

@@ -205,9 +205,17 @@ fn draw_reckoning(edit frame: Frame, playing: Game) {
   }
 
   put_centered(edit frame, width / 2, 13, verdict, art.sketch)
-  lines = [
+  var lines: List<Text> = [
     figure("Signals forged", score.forged),
     figure("Signals spoiled", score.spoiled),
+  ]
+
+  if playing.own is some(own) {
+    lines.push(figure("Par", own.par))
+    lines.push(figure("Crows spent", own.day.crows_spent(playing.round)))
+  }
+
+  lines += [
     figure("Spare crows", score.spare_crows),
     "",
     figure(if score.is_perfect { "Points, with bonus" } else { "Points" }, score.points()),
@@ -217,7 +225,8 @@ fn draw_reckoning(edit frame: Frame, playing: Game) {
     put_centered(edit frame, width / 2, 15 + row, line, art.plain)
   }
 
-  draw_keys(edit frame, "enter go on  r play this day again  q quit")
+  going_on = if playing.own is none { "enter go on  " } else { "" }
+  draw_keys(edit frame, "{going_on}r play this day again  q quit")
 }
 
 fn draw_finale(edit frame: Frame, playing: Game) {
@@ -248,7 +257,13 @@ table rank(points: Int) -> Str {
 // Draws the title, the hills, and the proclamation as it stands, with one signal picked out.
 fn draw_country(edit frame: Frame, playing: Game, selected: Size?) {
   frame.put(1, 0, "CROWS ON THE SHUTTER TELEGRAPH", art.bold)
-  status = "Day {playing.day_index + 1} of {days.count}   Score {playing.points()}"
+  heading = if playing.own is none {
+    "Day {playing.day_index + 1} of {days.count}"
+  } else {
+    "Your own day"
+  }
+
+  status = "{heading}   Score {playing.points()}"
   frame.put(width - 1 - status.size, 0, status, art.plain)
   art.draw_hills(edit frame, 2, playing.round)
 

@@ -1,4 +1,5 @@
 import ./game { Action }
+import ./own_day
 import ./planner
 import ./round
 import ./golay { Shutters }
@@ -480,7 +481,7 @@ test "he can only be asked while crows can roost" {
 
 // Asks about every signal at every tower, and roosts on his marks.
 fn follow_the_raven(edit playing: Game) {
-  for tower in 1..=round.town {
+  for tower in playing.round.tower + 1..=round.town {
     for at in 0..playing.round.slots.size {
       _ = ask_about(edit playing, at)
       roost_on_marks(edit playing)
@@ -542,4 +543,79 @@ test "the rules and the line of keys mention the raven" {
   expect rules.contains("forging it scores 10. His other answers are free. enter play")
   expect lines_of(started(0))[23]
     == " arrows  space crow  tab/[/] signal  a raven  s send  r restart  ? help  q quit"
+}
+
+fn started_own(say: Str, want: Str, nets: Str = "bare,bare,bare") -> Game {
+  var playing = Game.of_own_day(own_day.make(say, want, own_day.parse_nets(nets)))
+  playing.act(:confirm)
+  playing
+}
+
+test "a day of your own has its heading, and advice that gives the par and the raven's key" {
+  (say, want, nets, signals, par) = each(
+    ("Tax the poor", "Tax the rich", "bare,bare,bare", 6, 14),
+    ("Tax the poor", "Tax the rich", "right,right,right", 6, 20),
+    ("No pie", "No pie tax", "bare,bare,bare", 5, 10),
+    ("No pie", "No pie tax", "left,left,left", 5, 15),
+  )
+  playing = started_own(say, want, nets)
+  lines = lines_of(playing)
+  expect lines[0].ends_with("   Your own day   Score 0") and lines[11].ends_with(" of {signals}")
+  expect lines[22] == " Par is {par} crows. Press a to ask the old raven about a signal."
+  expect figure_in(screen_of(playing), "Free crows") == par + 3
+}
+
+test "its reckoning has the par and the crows spent, and leads nowhere but to the same day" {
+  var playing = started_own("Tax the poor", "Tax the rich")
+  expect lines_of(playing)[6] == " The king said     T A X   T H E   P O O R"
+  plans = planner.forgery_plans(playing.day())
+  expect plans.map(plan => planner.cost(plan)) == [0, 0, 0, 0, 5, 9]
+  follow(edit playing, plans)
+  expect reckoning_of(playing) == [
+    `Hear ye, hear ye! "TAX THE RICH"`,
+    "The town believes every word.",
+    "Signals forged        2",
+    "Signals spoiled       0",
+    "Par                  14",
+    "Crows spent          14",
+    "Spare crows           3",
+    "Points, with bonus   93",
+  ]
+
+  expect lines_of(playing)[23] == " r play this day again  q quit"
+  before = copy playing
+  playing.act(:confirm)
+  expect playing == before
+
+  playing.act(:restart)
+  expect figure_in(screen_of(playing), "Free crows") == 17
+  follow_the_raven(edit playing)
+  expect figure_in(screen_of(playing), "Points") == 73
+  expect lines_of(playing)[0].ends_with("Your own day   Score 93")
+}
+
+test "crows that fly home aren't spent, and the spaces that filled out a text aren't cried" {
+  var playing = started_own("No pie", "No pie tax")
+  follow(edit playing, [[each(0, 0b111), 0, 0]])
+  expect reckoning_of(playing) == [
+    `Hear ye, hear ye! "NO PIE"`,
+    "It arrived letter for letter. The king is pleased.",
+    "Signals forged        0",
+    "Signals spoiled       0",
+    "Par                  10",
+    "Crows spent           0",
+    "Spare crows          13",
+    "Points                0",
+  ]
+}
+
+test "he can mend a signal that the crows agree with, which earns nothing but saves the bonus" {
+  own = own_day.make("Tax the poor", "Tax the rich", [:bare, :bare, :bare])
+  var playing = Game.of_own_day(own_day.OwnDay { ..own, day: days.Day { ..own.day, flock: 24 } })
+  playing.act(:confirm)
+  while playing.selected != 0 { playing.act(:next_signal) }
+  roost(edit playing, 0b11111)
+  send_to(edit playing, 1)
+  follow_the_raven(edit playing)
+  expect figure_in(screen_of(playing), "Crows spent") == 24 and playing.points() == 2 * 10 + 50
 }
