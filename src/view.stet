@@ -16,6 +16,13 @@ const first_tower = 1
 const second_tower = 28
 const panel_left = 55
 
+// How many signals fit in a row of letters. A row that slides gives one up to its arrows.
+const strip_room = 15
+
+// The free crows are drawn between the panel and the advice.
+const birds_in_a_row = 6
+const bird_rows = 5
+
 const help = """
   The king's words go from tower to tower, two letters at a time, on
   twenty-four shutters. Your crows jam the shutters that they roost on
@@ -95,9 +102,7 @@ fn draw_roosting(edit frame: Frame, playing: Game) {
   art.draw_tower(edit frame, second_tower, tower_top, sketch)
   lines.push(figure("Free crows", playing.round.free_crows()))
   draw_panel(edit frame, lines)
-  for bird in 0..playing.round.free_crows() {
-    frame.put(panel_left + 4 * (bird % 6), tower_top + 7 + bird / 6, `\v/`, art.crow)
-  }
+  draw_free_crows(edit frame, playing.round.free_crows())
 
   if playing.notice.is_empty() {
     frame.put(1, height - 2, playing.day().advice, art.sketch)
@@ -109,6 +114,24 @@ fn draw_roosting(edit frame: Frame, playing: Game) {
     edit frame,
     "arrows  space crow  tab/[/] signal  a raven  s send  r restart  ? help  q quit",
   )
+}
+
+// If they don't all fit, the last row counts the rest.
+fn draw_free_crows(edit frame: Frame, free: Size) {
+  top = tower_top + 7
+  drawn = if free <= bird_rows * birds_in_a_row { free } else { (bird_rows - 1) * birds_in_a_row }
+  for bird in 0..drawn {
+    frame.put(
+      panel_left + 4 * (bird % birds_in_a_row),
+      top + bird / birds_in_a_row,
+      `\v/`,
+      art.crow,
+    )
+  }
+
+  if drawn < free {
+    frame.put(panel_left, top + bird_rows - 1, "and {free - drawn} more", art.crow)
+  }
 }
 
 fn draw_sender(edit frame: Frame, playing: Game, shut: golay.Shutters) {
@@ -266,13 +289,26 @@ fn draw_country(edit frame: Frame, playing: Game, selected: Size?) {
   status = "{heading}   Score {playing.points()}"
   frame.put(width - 1 - status.size, 0, status, art.plain)
   art.draw_hills(edit frame, 2, playing.round)
+  draw_strip(edit frame, playing, selected)
+}
 
+// Rows that are too long slide together, to keep the selected signal near their middle.
+fn draw_strip(edit frame: Frame, playing: Game, selected: Size?) {
   frame.put(1, strip_top, "The king said", art.faint)
   frame.put(1, strip_top + 1, "The crows want", art.faint)
   frame.put(1, strip_top + 2, "{art.tower_names[playing.round.tower]} has", art.faint)
   day = playing.day()
-  for at, slot in playing.round.slots {
-    left = 19 + 4 * at
+  count = playing.round.slots.size
+  (shown, margin) = if count <= strip_room { (count, 19) } else { (strip_room - 1, 21) }
+  first = ((selected else 0) - shown / 2).clamp(0, count - shown)
+  for row in strip_top..strip_top + 3 {
+    if first > 0 { frame.put(margin - 2, row, "«", art.bold) }
+    if first + shown < count { frame.put(margin + 4 * shown, row, "»", art.bold) }
+  }
+
+  for at in first..first + shown {
+    slot = playing.round.slots[at]
+    left = margin + 4 * (at - first)
     wish = if day.is_target(at) { art.sketch } else { art.faint }
     put_letters(edit frame, left, strip_top, day.proclamation[at], art.royal)
     put_letters(edit frame, left, strip_top + 1, day.forgery[at], wish)

@@ -619,3 +619,77 @@ test "he can mend a signal that the crows agree with, which earns nothing but sa
   follow_the_raven(edit playing)
   expect figure_in(screen_of(playing), "Crows spent") == 24 and playing.points() == 2 * 10 + 50
 }
+
+fn longest_day() -> Game { started_own("A".repeat(60), "_".repeat(60)) }
+
+test "a flock of 453 stays clear of the advice and the keys" {
+  playing = longest_day()
+  lines = lines_of(playing)
+  expect figure_in(screen_of(playing), "Free crows") == 453
+  expect screen_of(playing).text().count(`\v/`) == 24 and lines[21].ends_with("  and 429 more")
+  expect lines[22] == " Par is 450 crows. Press a to ask the old raven about a signal."
+  expect lines[23] == lines_of(started(0))[23]
+}
+
+test "free crows are all drawn while they fit" {
+  (free, drawn, rest) = each((0, 0, none), (30, 30, none), (31, 24, some("and 7 more")))
+  var frame = Frame.new((80, 24))
+  draw_free_crows(edit frame, free)
+  text = frame.text()
+  expect text.count(`\v/`) == drawn
+  expect text.lines().first_where(line => line.contains("more"))?.trim() == rest
+}
+
+test "[ goes to the last of 30 signals, which is then in view in all three rows" {
+  var playing = longest_day()
+  playing.act(:previous_signal)
+  expect lines_of(playing)[11].ends_with("Signal 30 of 30")
+  expect lines_of(playing)[6..9] == [
+    " The king said     «{" A".repeat(28)}",
+    " The crows want    «{" _".repeat(28)}",
+    " Palace has        «{" A".repeat(28)}",
+  ]
+
+  expect highlighted_in(playing) == "{" ".repeat(73)}A A"
+}
+
+test "rows of any length slide together, and show the selected signal and where there's more" {
+  said =
+    "ABCDEFGHIJKLMNOPQRSTUVWXYZ0123456789.,:;!?'-+*/=()[]<>&@#$%^"[..2 * each(1, 15, 16, 17, 30)]
+  wanted = said.char_list().reversed().map(letter => "{letter}").join("")
+  var playing = started_own(said, wanted)
+  for at in 0..said.size / 2 {
+    roost(edit playing, 1)
+    lines = lines_of(playing)
+    rows = lines[6..9].map(line => line[18..].words().list().join(""))
+    letters = rows[0].trim_prefix("«").trim_suffix("»")
+    from = said.find_bytes(letters) else panic("those aren't the king's words")
+    to = from + letters.size
+    (before, after) = (if from > 0 { "«" } else { "" }, if to < said.size { "»" } else { "" })
+    expect rows == [said, wanted[..], said].map(text => "{before}{text[from..to]}{after}")
+    expect from <= 2 * at < to and letters.size == if said.size <= 30 { said.size } else { 28 }
+
+    highlight = highlighted_in(playing)
+    expect highlight.trim() == "{Char(said[2 * at])} {Char(said[2 * at + 1])}"
+    expect lines[9] == "{" ".repeat(highlight.size - 3)}1v"
+    roost(edit playing, 1)
+    playing.act(:next_signal)
+  }
+}
+
+test "following the raven through the longest day scores 353, and the whole cry is shown" {
+  var playing = longest_day()
+  for tower, in_all in [15, 10, 5] {
+    for at in 0..30 {
+      expect ask_about(edit playing, at)
+        == "Roost on my marks. That's 5 crows here, and {in_all} in all."
+      expect marks_on(playing).count_ones() == 5
+      roost_on_marks(edit playing)
+    }
+
+    send_to(edit playing, tower + 1)
+  }
+
+  expect lines_of(playing)[11] == "Hear ye, hear ye! \"{"_".repeat(60)}\""
+  expect figure_in(screen_of(playing), "Crows spent") == 450 and playing.points() == 353
+}
