@@ -1,20 +1,30 @@
 // crows [--day N]
+// crows --say TEXT --want TEXT [--nets A,B,C]
 // crows check [--crows N]
 import cli
 import io
 import screen_io { ScreenIo }
+import system
 import terminal
 import extra/term_ui as ui
 import ./controls
 import ./days
 import ./game { Game }
+import ./own_day
 import ./survey
 
 // Crows on the Shutter Telegraph. With no command, it plays the game.
 data Options {
-  day: DayNumber = 1,  // the day to start on
+  day: DayNumber?,     // the day to start on, if not the first
+  say: cli.AnyText?,   // play a day of your own, with this proclamation
+  want: cli.AnyText?,  // and this forgery
+  nets: Text?,         // and these nets, each bare, left, middle, right or bottom
   command: Command?,
 }
+  where (say is none) == (want is none), "--say and --want have to be given together",
+    nets is none or say is not none, "--nets needs --say and --want",
+    say is none or day is none, "--say, --want and --nets can't be used with --day",
+    say is none or command is none, "--say, --want and --nets can't be used with check"
 
 type DayNumber = Int where 1 <= it <= days.count
 
@@ -25,7 +35,14 @@ data Check {
   crows: survey.Crows = 3,  // the most crows to try on one signal
 }
 
-Options is cli.Cli { day as "--day N", command as "COMMAND" }
+Options is cli.Cli {
+  day as "--day N",
+  say as "--say TEXT",
+  want as "--want TEXT",
+  nets as "--nets A,B,C",
+  command as "COMMAND"
+}
+
 Check is cli.Cli { crows as "--crows N" }
 
 fn print_row(cells: [Text]) {
@@ -72,8 +89,18 @@ fn print_totals(most_crows: survey.Crows, promised: Int, others: Int) {
 // How long the game has to put the terminal back after a signal such as SIGTERM.
 const time_to_stop = 5s
 
-fn play(day: DayNumber) -> u8 {
-  var playing = Game.new(day - 1)
+fn new_game(options: Options) -> Game {
+  (some(say), some(want)) =
+    (options.say, options.want) else return Game.new((options.day else 1) - 1)
+  nets = own_day.parse_nets(options.nets else "bare,bare,bare")
+  Game.of_own_day(own_day.make(say.text(), want.text(), nets))
+}
+
+fn play(asked: Options) -> u8 {
+  var playing = new_game(asked) catch problem {
+    return cli.report(cli.invalid("crows", system.unquoted_line(problem.message())))
+  }
+
   (ending, received) = terminal.full_screen(time_to_stop, screen => with ScreenIo = screen.io() {
     options = ui.Options { uses_mouse: false }
     ui.run(edit playing, options, (edit draft, edit provider) => with ui.View = edit provider {
@@ -92,7 +119,7 @@ fn play(day: DayNumber) -> u8 {
 fn main() -> u8 {
   options = cli.read<Options>("crows") catch e { return cli.report(e) }
   match options.command {
-    none => play(options.day)
+    none => play(options)
     some(:check(asked)) => check(asked.crows, crows => survey.try_every_jam(crows))
   }
 }

@@ -80,6 +80,42 @@ test "a bad command line is refused" with scenarios {
   })
 }
 
+test "a day that can't be made is refused with the reason, even with no terminal" with scenarios {
+  together = "--say and --want have to be given together"
+  bad_nets =
+    "--nets takes three nets with commas between, each one of bare, left, middle, right, bottom"
+  scenarios.run(main, autostart: false, () => {
+    for (arguments, reason) in [
+      ("--say HELLO", together),
+      ("--want HELLO", together),
+      (`--say "" --want A`, "--say is empty"),
+      ("--say A --want {"B".repeat(61)}", "--want is too long: it may have 60 characters"),
+      (`--say "CAFÉ" --want CAKE`, `--say has "É", which isn't in the telegraph's alphabet`),
+      (
+        `--say "Hi" --want "HI  "`,
+        "--say and --want come out the same, so there's nothing to forge",
+      ),
+      ("--say A --want B --nets left,right", bad_nets),
+      ("--say A --want B --nets left,top,bare", bad_nets),
+      ("--nets left,left,left", "--nets needs --say and --want"),
+      ("--say A --want B --day 1", "--say, --want and --nets can't be used with --day"),
+      ("--say A --want B check", "--say, --want and --nets can't be used with check"),
+      ("check --say A --want B", "--say, --want and --nets can't be used with check"),
+      ("--nets left,left,left check", "--nets needs --say and --want"),
+    ] {
+      ran = run_command(arguments)
+      expect ran.exit_code == 2 and ran.stdout == "" and ran.stderr.contains(reason)
+    }
+  })
+}
+
+test "a control character in a text is shown, and not sent to the terminal" with scenarios {
+  scenarios.run(main, autostart: false, () => {
+    ran = run_command("--say 'A\x1b[2J' --want B")
+    expect ran.exit_code == 2 and ran.stderr.contains("1b") and not ran.stderr.contains("\x1b")
+  })
+}
+
 fn screen_of(app: HostProcess) -> Text {
   var pane = tui.Pane.new(80, 24, 0)
   _ = pane.push(app.terminal_output().bytes)
@@ -94,6 +130,27 @@ test "the game starts on the day that's asked for, and ends at q or Ctrl-C" with
     expect becomes_true(1s, () => screen_of(app).contains("Day 3 of 5"))
     app.type_text(key)
     expect app.wait_for_exit(1s) == exit_code
+  })
+}
+
+test "a day of your own starts with its texts and nets" with scenarios {
+  (arguments, said, par) = each(
+    (`--say "Tax the poor" --want "Tax the rich"`, "T A X   T H E   P O O R", 14),
+    (
+      `--say "Tax the poor" --want "Tax the rich" --nets right,right,right`,
+      "T A X   T H E   P O O R",
+      20,
+    ),
+    ("--say -A --want -B", "- A", 5),
+  )
+  scenarios.run(main, autostart: false, () => {
+    app = start_command(arguments, has_terminal: true)
+    app.type_text("\r")
+    expect becomes_true(1s, () => screen_of(app).contains("Your own day"))
+    expect screen_of(app).contains("The king said     {said}\n")
+    expect screen_of(app).contains("Par is {par} crows.")
+    app.type_text("q")
+    expect app.wait_for_exit(1s) == 0
   })
 }
 

@@ -1,7 +1,6 @@
-// Plays the first day on the built program, PROGRAM, on a terminal of its own.
+// Plays the first day and the longest on the built program, PROGRAM, on a terminal of its own.
 import exec
 import net
-import settings
 import tasks
 import extra/tui
 
@@ -14,8 +13,8 @@ fn press(terminal: net.Conn, edit screen: tui.Pane, keys: Str, expected: Str) {
   }
 }
 
-fn main() {
-  program = settings.program("PROGRAM") else panic("PROGRAM isn't set")
+// Each step has the keys to type, and what the screen then has to show.
+fn play(command: exec.Command, steps: [(Text, Text)]) {
   options = exec.Start {
     input: :terminal,
     output: :terminal,
@@ -24,10 +23,19 @@ fn main() {
     input_permit: exec.any_input(),
   }
 
-  :started(child) = exec.start(program, options) else panic("it didn't start")
+  :started(child) = exec.start(command, options) else panic("it didn't start")
   terminal = Exec.stream(child, :input) else panic("it has no terminal")
   var screen = tui.Pane.new(80, 24, 0)
-  for (keys, expected) in [
+  for (keys, expected) in steps { press(terminal, edit screen, keys, expected) }
+
+  // The game can't end while the terminal's buffer is full.
+  while tasks.limit_waits(20s, () => terminal.next()) is not none {}
+  if not exec.wait_for_end(child) is :exited(0) { panic("it didn't end cleanly") }
+}
+
+fn main() {
+  program = Env.get("PROGRAM") else panic("PROGRAM isn't set")
+  play("{program}", [
     ("", "3 crows or fewer"),
     ("\r", "Unlike the sketch     8"),
     // Three crows at the palace are put right, and fly home.
@@ -38,11 +46,19 @@ fn main() {
     ("s", "Forged! The keeper reads \"FR\""),
     ("\rs", "Hear ye, hear ye! \"FRY THE ROYAL HAWKS\""),
     ("q", "The crows scored 73."),
-  ] {
-    press(terminal, edit screen, keys, expected)
-  }
+  ])
 
-  // The game can't end while the terminal's buffer is full.
-  while tasks.limit_waits(20s, () => terminal.next()) is not none {}
-  if not exec.wait_for_end(child) is :exited(0) { panic("it didn't end cleanly") }
+  // The raven has the most to work out at the Palace, where he's asked about all 30 signals.
+  (said, wanted) = ("A".repeat(60), "_".repeat(60))
+  started = Clock.monotonic()
+  play("{program} --say {exec.any_argument(said)} --want {exec.any_argument(wanted)}", [
+    ("", "3 crows or fewer"),
+    ("\r", "Par is 450 crows."),
+    ("{"a]".repeat(29)}a", "Signal 30 of 30"),
+    ("", "That's 5 crows here, and 15 in all."),
+    ("sss", "Hear ye, hear ye! \"{said}\""),
+    ("q", "The crows scored 0."),
+  ])
+
+  if Clock.monotonic() - started > 10s { panic("starting and 30 questions took over 10 seconds") }
 }
