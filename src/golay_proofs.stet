@@ -71,11 +71,11 @@ proof fn mending_finds_the_jam(signal: Signal, seen: Shutters, errors: Ring) {
   parity_shows_the_last_shutter(signal, jam)
 }
 
-proof fn codewords_add(a: Signal, b: Signal) {
+pub proof fn codewords_add(a: Signal, b: Signal) {
   claim encode(a) ^ encode(b) == encode(a ^ b) by bits
 }
 
-proof fn codewords_are_heavy(signal: Signal) {
+pub proof fn codewords_are_heavy(signal: Signal) {
   claim signal == 0 or encode(signal).count_ones() >= 8 by bits
 }
 

@@ -200,6 +200,6 @@ pub fn Slot.crows_spent(self) -> Size {
   if @relayed() == @signal { 0 } else { @crows.count_ones() }
 }
 
-spec fn Slot.harmful_crows(self) -> Int {
+pub spec fn Slot.harmful_crows(self) -> Int {
   if @crows.count_ones() > 3 { @crows.count_ones() } else { 0 }
 }

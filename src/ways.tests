@@ -43,3 +43,12 @@ test "no three nets rule out any forgery" {
     }
   }
 }
+
+test "a play that wastes crows can still forge, but not for less than par" {
+  // Five of the shutters of " A" turn two spaces into it, and a sixth does no harm.
+  shutters = [11, 12, 16, 17, 18, 20][..each(5, 6)]
+  moves = shutters.map(shutter => Move { at: 0, shutter })
+  arrived = play_any_way([0], [1], 9, [:bare; town], [[], moves, []])
+  expect arrived.text() == " A" and 9 - arrived.flock == shutters.size
+  expect par([0], [1], [:bare; town]) == 5
+}
