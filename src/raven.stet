@@ -1,6 +1,8 @@
 // What the old raven says when he's asked about a signal.
+part raven_proofs, following_proofs
+
 import ./golay { Shutters, Signal }
-import ./round { Net, Round }
+import ./round { Net, Round, Slot, Tower, town }
 import ./ways { Change }
 
 // He gives the first of these that applies.
@@ -27,6 +29,10 @@ pub fn Answer.words(self) -> Text {
 
 pub fn ask(playing: Round, at: Size, wanted: Signal) -> Answer {
   require at < playing.slots.size, not playing.has_arrived()
+  claim match playing.slots[at].signal {
+    none => result is :lost
+    some(signal) => is_right(result, playing, signal, playing.slots[at].crows, wanted)
+  }
 
   slot = playing.slots[at]
   signal = slot.signal else return :lost
@@ -34,16 +40,38 @@ pub fn ask(playing: Round, at: Size, wanted: Signal) -> Answer {
 
   net = playing.net_on(playing.tower)
   (here, later) = (ways.step_costs(net), ways.costs_after(playing.nets, playing.tower))
+  proof ways.cheapest_is_fewest(playing.nets, playing.tower, here, later)
   change = signal ^ wanted
   in_all = ways.cheapest(change, here, later)
   if in_all == ways.out_of_reach { return :netted }
   if in_all > playing.flock { return :too_few_crows(in_all, playing.flock) }
 
   var best: Shutters? = none
+  spec var best_step: Change = 0
   for step in 1..golay.signal_count {
+    invariant if best is some(chosen) {
+      is_cheapest_step(playing.nets, playing.tower, change, best_step)
+        and chosen == jam_for(best_step, net, slot.crows)
+    }
+
+    invariant every tried: Change {
+      if tried < step and is_cheapest_step(playing.nets, playing.tower, change, tried) {
+        best is some(chosen)
+          and most_to_keep(tried, slot.crows) <= (chosen & slot.crows).count_ones()
+      }
+    }
+
     if here[step] + later[change ^ u32(step)] != in_all { continue }
     jam = jam_for(u32(step), net, slot.crows)
-    if best is not some(other) or is_better(jam, other, slot.crows) { best = jam }
+    if best is not some(other) or is_better(jam, other, slot.crows) {
+      best = jam
+      spec best_step = u32(step)
+    }
+  }
+
+  proof every_way_starts_with_a_step(playing.nets, playing.tower, signal, wanted, slot.crows)
+  proof if best is some(chosen) {
+    a_step_starts_a_way(playing.nets, playing.tower, signal, wanted, best_step, chosen)
   }
 
   marks = best else return :wait
@@ -59,13 +87,38 @@ fn is_better(jam: Shutters, other: Shutters, crows: Shutters) -> Bool {
 // Jams all but three of the shutters that a step changes. The three that are left for the next
 // tower to correct are the netted ones first, and then those that have no crow.
 fn jam_for(step: Change, net: Net, crows: Shutters) -> Shutters {
-  differing = golay.encode(step)
-  var jam = differing & ~net.shutters
-  for _ in (differing & net.shutters).count_ones()..ways.corrected {
-    jam ^= lowest_of(if jam & ~crows != 0 { jam & ~crows } else { jam })
+  claim if step != 0 and ways.step_cost(step, net) < ways.out_of_reach {
+    makes_step(result, step, net)
+      and if crows & net.shutters == 0 {
+        (result & crows).count_ones() == most_to_keep(step, crows)
+      }
   }
 
+  differing = golay.encode(step)
+  var jam = differing & ~net.shutters
+  proof golay.codewords_are_heavy(step)
+  proof a_net_splits_the_shutters(differing, net.shutters, crows)
+  for left_out in (differing & net.shutters).count_ones()..ways.corrected {
+    invariant jam & ~(differing & ~net.shutters) == 0
+    invariant step == 0 or jam.count_ones() + left_out == differing.count_ones()
+    invariant if crows & net.shutters == 0 {
+      (jam & crows).count_ones() == min(jam.count_ones(), (differing & crows).count_ones())
+    }
+
+    jam = less_one(jam, crows)
+  }
+
+  proof the_rest_is_corrected(differing, net.shutters, jam)
   jam
 }
 
-fn lowest_of(shutters: Shutters) -> Shutters { shutters & ~(shutters -% 1) }
+// Leaves out one shutter, which has no crow unless they all do.
+fn less_one(jam: Shutters, crows: Shutters) -> Shutters {
+  claim result & ~jam == 0 by bits
+  claim result.count_ones() == max(jam.count_ones() - 1, 0) by bits
+  claim (result & crows).count_ones()
+    == min(result.count_ones(), (jam & crows).count_ones()) by bits
+
+  choices = if jam & ~crows != 0 { jam & ~crows } else { jam }
+  jam ^ (choices & ~(choices -% 1))
+}

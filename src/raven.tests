@@ -2,26 +2,8 @@ import ./days { Day }
 import ./planner
 import ./round { Slot, town }
 
-// Moves this signal's crows, if they may be moved, until they're on just these shutters.
-fn set_crows(edit playing: Round, at: Size, jam: Shutters) {
-  for moved in [playing.slots[at].crows & ~jam, jam & ~playing.slots[at].crows] {
-    for shutter in 0..golay.shutter_count {
-      if moved & round.bit_of(shutter) != 0 { playing.toggle_crow(at, shutter) }
-    }
-  }
-}
-
 fn played_by_the_raven(day: Day) -> Round {
-  var playing = day.start()
-  while not playing.has_arrived() {
-    for at, wanted in day.forgery {
-      if ask(playing, at, wanted) is :roost(marks, _) { set_crows(edit playing, at, marks) }
-    }
-
-    playing.send()
-  }
-
-  playing
+  follow(day.proclamation, day.forgery, day.flock, day.nets)
 }
 
 test "following the raven forges each of the five days for par" {
@@ -124,7 +106,7 @@ test "marks that have been filled are given again" (
 ) {
   var playing = Round.new([signal], 24, nets)
   answer = ask(playing, 0, wanted)
-  if answer is :roost(marks, _) { set_crows(edit playing, 0, marks) }
+  if answer is :roost(marks, _) { roost_on(edit playing, 0, marks) }
   expect ask(playing, 0, wanted) == answer
 }
 
