@@ -48,6 +48,9 @@ pub type Game {
   claim @selected < @round.slots.size and @round.slots.size == day_of(@own, @day_index).forgery.size
   claim @round.has_arrived() == (@scene is :reckoning | :finale)
 
+  // No other day or finale follows a day of the player's own.
+  claim @own is none or (@day_index == 0 and @scene is not :finale)
+
   // The keeper on screen sees the shutters that are being sent, and reads what will be passed on.
   claim if @scene is :watching(working) {
     @round.slots[@selected].shown() == working.seen
@@ -91,6 +94,9 @@ pub fn Game.act(edit self, action: Action) {
   // No action loses points, or earns any for another day.
   claim @keeps_points(old @best_points, old @day_index)
   claim @points() >= old @points()
+
+  // The raven moves no crow.
+  claim if action is :ask { @round == old @round }
   claim never panics
 
   if @shows_help {
@@ -124,6 +130,7 @@ pub fn Game.tick(edit self) {
 }
 
 fn Game.start_day(edit self, day_index: DayIndex) {
+  proved require @own is none or day_index == 0
   claim @is_faithful()
 
   @day_index = day_index
@@ -139,6 +146,7 @@ fn Game.start_day(edit self, day_index: DayIndex) {
 
 fn Game.roost(edit self, action: Action) {
   proved require @scene is :roosting
+  claim if action is :ask { @round == old @round }
   claim if (old self).is_faithful() and (old self).has_few_crows() { @is_faithful() }
   claim @keeps_points(old @best_points, old @day_index)
 

@@ -32,6 +32,12 @@ pub fn Problem.message(self) -> Text {
 }
 
 pub fn make(say: Str, want: Str, nets: [Net; town]) -> OwnDay {
+  claim if succeeds {
+    result.par == ways.par(result.day.proclamation, result.day.forgery, nets)
+      and result.day.flock == result.par + 3
+      and result.day.nets == nets
+  }
+
   (said, wanted) = (capitals_of(say, :say), capitals_of(want, :want))
   size = max(said.size, wanted.size)
   proclamation = signals_of(said.pad_end(size))
