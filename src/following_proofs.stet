@@ -115,7 +115,6 @@ fn roost_on(edit playing: Round, at: Size, marks: Shutters) {
   }
 
   for shutter in 0..golay.shutter_count {
-    invariant changes_only_crows_on(start, playing, at)
     invariant if has_room {
       playing.slots[at].crows == marks_before(marks, shutter)
         and start.free_crows() - playing.free_crows() == marks_before(marks, shutter).count_ones()
@@ -180,9 +179,6 @@ proof fn his_sending_wastes_no_crow(before: Round, after: Round, forgery: [Signa
   if count > 0 {
     his_sending_wastes_no_crow(before, after, forgery, count - 1)
     prove is_on_course(before.slots[count - 1], before.nets, before.tower, forgery[count - 1])
-    prove ways.needed_for(before, forgery, count - 1) < ways.out_of_reach
-      and ways.needed_for(before, forgery, count - 1)
-        == before.slots[count - 1].harmful_crows() + ways.needed_for(after, forgery, count - 1)
   }
 }
 
@@ -191,11 +187,8 @@ proof fn the_town_has_the_forgery(arrived: Round, forgery: [Signal]) {
   claim arrived.holds(forgery) and ways.still_needed(arrived, forgery, forgery.size) == 0
 
   prove every at, slot in arrived.slots { slot.signal == forgery[at] } by {
-    prove ways.needed_for(arrived, forgery, at) < ways.out_of_reach
     if slot.signal is some(signal) {
       prove (signal ^ forgery[at] == 0) == (signal == forgery[at]) by bits
     }
   }
-
-  ways.a_forgery_needs_nothing(arrived, forgery, forgery.size)
 }

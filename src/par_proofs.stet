@@ -19,7 +19,6 @@ pub fn play_any_way(
   spec at_first = total_for(nets, proclamation, forgery, forgery.size)
   proof the_palace_needs_par(playing, proclamation, forgery, forgery.size)
   for tower in 0..town {
-    invariant playing.tower == tower and playing.slots.size == forgery.size
     invariant flock - playing.flock + still_needed(playing, forgery, forgery.size) >= at_first
 
     spec before = playing
@@ -38,8 +37,6 @@ fn make_moves(edit playing: Round, moves: [Move]) {
   claim has_same_signals(playing, old playing) and playing.flock == old playing.flock
 
   for move in moves {
-    invariant has_same_signals(playing, old playing) and playing.flock == old playing.flock
-
     if move.at < playing.slots.size {
       playing.toggle_crow(move.at, move.shutter) catch _ {}
     }
@@ -93,7 +90,7 @@ pub proof fn roosting_changes_no_need(a: Round, b: Round, forgery: [Signal], cou
   if count > 0 { roosting_changes_no_need(a, b, forgery, count - 1) }
 }
 
-pub proof fn a_forgery_needs_nothing(arrived: Round, forgery: [Signal], count: Int) {
+proof fn a_forgery_needs_nothing(arrived: Round, forgery: [Signal], count: Int) {
   require arrived.tower == town, arrived.holds(forgery)
   claim still_needed(arrived, forgery, count) == 0
 
@@ -119,6 +116,7 @@ proof fn a_sending_pays_its_way(before: Round, after: Round, forgery: [Signal], 
       no_jam_is_cheaper(before.nets, before.tower, sent, slot.crows, next, forgery[count - 1])
     }
 
+    // A signal gets no nearer to its forgery than the crows that are spent on it.
     prove needed_for(before, forgery, count - 1)
       <= slot.harmful_crows() + needed_for(after, forgery, count - 1)
   }

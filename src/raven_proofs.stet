@@ -79,9 +79,9 @@ proof fn a_step_starts_a_way(
     makes_step(jam, step, nets[tower])
   claim starts_a_way(jam, nets, tower, signal, wanted)
 
-  golay.codewords_are_heavy(step)
   prove signal ^ (signal ^ step) == step
     and (signal ^ wanted) ^ step == (signal ^ step) ^ wanted by bits
+
   ways.a_jam_is_near_its_step(signal, jam, signal ^ step)
 }
 

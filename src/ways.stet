@@ -59,11 +59,7 @@ pub fn cheapest(change: Change, here: Costs, later: Costs) -> Cost {
   claim never panics
 
   var least: Cost = out_of_reach
-  for step in 0..signal_count {
-    invariant least == least_sum(change, here, later, step)
-
-    least = min(least, here[step] + later[change ^ u32(step)])
-  }
+  for step in 0..signal_count { least = min(least, here[step] + later[change ^ u32(step)]) }
 
   least
 }
