@@ -77,6 +77,8 @@ test "the game waits while it's hidden, and then goes on from where it was" (
   columns: FewColumns,
   rows: FewRows,
 ) {
+  // Hundreds of the actions may be questions to the raven, which take 20 ms each at the Palace.
+  set_time_limit(5m)
   var playing = Game.new(day), session = ui.Session.new((80, 24))
   for action in actions { playing.act(action) }
   _ = playing.screen_in(edit session)
@@ -124,6 +126,7 @@ test "whatever the player does, there's a screen to show" (
   day: days.DayIndex,
   actions: List<Action>,
 ) {
+  set_time_limit(5m)  // As above, for the raven.
   var playing = Game.new(day)
   for action in actions {
     playing.act(action)
