@@ -1,4 +1,11 @@
 # Notes
+## Open questions
+- **Should the hawk be able to make a day's forgery impossible?** His ticket has him scare off N
+  crows every day, but doesn't lift rules 6 and 11, which need a flock of at least par. So he stops
+  at par. That's at most 3 crows on day 1 or a day of your own, 1 on day 2, and none on days 3 to 5,
+  so `--hawk 4` and `--hawk 5` play as `--hawk 3` does. For him to take more, either those rules
+  have to give way or the usual flocks have to grow.
+
 ## What must always hold
 1. With three crows or fewer on each signal, the proclamation arrives letter for letter.
 2. Four crows on a signal are always noticed: it's reported as unreadable, and never misread.
@@ -6,7 +13,7 @@
    reading, however many crows there are.
 4. Crows on one signal never harm another.
 5. I can't roost more crows than I have, and none of my flock goes missing.
-6. Every day's forgery can be made with that day's flock.
+6. Every day's forgery can be made with that day's flock, hawk or no hawk.
 7. Checking every codeword against every jam of up to three shutters takes seconds at most.
 8. The check decodes every jammed word on its own, with the towers' decoder. No word uses another's
    syndrome or answer.
@@ -16,6 +23,9 @@
 11. On any day, following the raven for every signal at every tower makes the perfect forgery, and
     spends exactly par.
 12. No play makes the perfect forgery with fewer crows than par.
+13. The crows that I start a day with, and those that the heading says were scared off, add up to
+    that day's usual flock.
+14. Without the hawk, every day has its usual flock, and nothing on the screen speaks of him.
 
 ## Other rules
 - An unreadable signal stays lost. The towers after it pass on a blot in its place, and nobody asks
@@ -58,7 +68,7 @@
   out the same; anything but three known nets; `--nets` without the texts; and any of the three
   options with `--day` or `check`.
 - Par is the fewest crows that make the whole forgery, at any of the three towers, around their
-  nets. The flock is par plus three.
+  nets. The usual flock is par plus three.
 - The heading says "Your own day", and the advice gives the par and the raven's key. Only this day's
   reckoning has "Par" and "Crows spent". There Enter does nothing, and no finale or rank follows.
 - Everything fits 80 by 24. Rows of over 15 signals slide together to keep the selected one in view,
@@ -78,3 +88,13 @@
 - Forging a signal that he has marked scores 10 in place of 20, however often he's asked and at
   whichever tower. His other answers are free, and restarting the day clears the charge.
 - Starting and asking take no wait that a player would notice.
+
+### The hawk
+- `--hawk N` takes 0 to 5, alone, with `--day` or with a day of your own. In a game, 0 is the same as
+  leaving it out. Any other N is refused with exit 2 and a reason, terminal or no terminal, and so
+  is `--hawk` with `check`, even `--hawk 0`.
+- Whenever a day starts or restarts, he scares N crows off its usual flock, or as many as leave par
+  if that's fewer. His work never piles up.
+- Crows that he has scared off aren't free, spare or spent, and the raven doesn't count on them.
+- The heading gives the number that he did scare off today, as in "Scared off 2", unless it's 0. It
+  fits 80 by 24, with the title, the day and the score whole.
