@@ -3,15 +3,17 @@ import ./alphabet
 import ./golay { Signal }
 import ./round { Net, Round }
 
-// The king's words and the crows' forgery have the same number of signals.
+// The king's words and the crows' forgery have the same number of signals. Par is the fewest crows
+// that make the forgery.
 pub data Day {
   proclamation: List<Signal>,
   forgery: List<Signal>,
   flock: Size,
+  par: Size,
   nets: [Net; round.town],
   advice: Text,
   triumph: Text,
-} where proclamation.size == forgery.size, forgery.size > 0
+} where proclamation.size == forgery.size, forgery.size > 0, par <= flock
 
 pub const count = 5
 pub type DayIndex = Int where 0 <= it < count
@@ -21,6 +23,7 @@ pub const all: [Day; count] = [
     proclamation: alphabet.to_signals("FLY THE ROYAL HAWKS"),
     forgery: alphabet.to_signals("FRY THE ROYAL HAWKS"),
     flock: 8,
+    par: 5,
     nets: [:bare, :bare, :bare],
     advice: "Roost on five of the eight shutters that differ from the sketch, and send.",
     triumph: "The cooks are puzzled, but loyal. The skies are clear by supper.",
@@ -29,6 +32,7 @@ pub const all: [Day; count] = [
     proclamation: alphabet.to_signals("SHOO THE CROWS"),
     forgery: alphabet.to_signals("FEED THE CROWS"),
     flock: 15,
+    par: 14,
     nets: [:bare, :bare, :bare],
     advice: "Two signals to forge. Get each within three shutters of its sketch.",
     triumph: "The square is ankle-deep in breadcrumbs.",
@@ -37,6 +41,7 @@ pub const all: [Day; count] = [
     proclamation: alphabet.to_signals("LOCK EVERY BARN AT DUSK"),
     forgery: alphabet.to_signals("OPEN EVERY BARN AT DAWN"),
     flock: 24,
+    par: 24,
     nets: [:middle, :right, :bottom],
     advice: "The keepers have hung nets. Pick the right tower for each signal.",
     triumph: "There will be barley for breakfast.",
@@ -45,6 +50,7 @@ pub const all: [Day; count] = [
     proclamation: alphabet.to_signals("BOW TO THE CROWN"),
     forgery: alphabet.to_signals("BOW TO THE CROWS"),
     flock: 10,
+    par: 10,
     nets: [:left, :bottom, :right],
     advice: "No one tower will do. But a tower that's fooled passes its mistake on.",
     triumph: "The mayor doffs his hat to a chimney pot.",
@@ -53,6 +59,7 @@ pub const all: [Day; count] = [
     proclamation: alphabet.to_signals("KNEEL TO THE KING"),
     forgery: alphabet.to_signals("KNEEL TO THE CROW"),
     flock: 20,
+    par: 20,
     nets: [:bare, :bare, :bare],
     advice: "One signal is 16 shutters out. The right five crows will halve that.",
     triumph: "A small crown has been ordered.",

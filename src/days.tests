@@ -1,4 +1,5 @@
 import ./planner { Plan, cheapest_plan }
+import ./ways
 
 fn play(day: Day, plans: [Plan]) -> Score {
   var playing = day.start()
@@ -20,6 +21,12 @@ test "every day's forgery can be made with its flock" {
   index = each(0..count)
   score = play(all[index], planner.forgery_plans(all[index]))
   expect score.is_perfect and score.points() == best_points[index]
+}
+
+test "each day's par is the fewest crows that make its forgery" {
+  day = all[each(0..count)]
+  expect day.par == ways.par(day.proclamation, day.forgery, day.nets)
+  expect day.par == planner.forgery_plans(day).sum(plan => planner.cost(plan))
 }
 
 // The fewest crows that make the forgery if no signal fools more than one tower.

@@ -3,7 +3,6 @@
 import ./days { Day, DayIndex }
 import ./golay { Shutters }
 import ./keeper { Keeper }
-import ./own_day { OwnDay }
 import ./raven
 import ./round { Round, Shutter }
 
@@ -29,7 +28,7 @@ pub type Action =
 
 pub type Game {
   // A day of the player's own is the first and only day of its game.
-  pub readonly own: OwnDay? = none,
+  pub readonly own: Day? = none,
   pub readonly day_index: DayIndex,
   pub readonly round: Round,
   pub readonly scene: Scene = :roosting,
@@ -65,18 +64,18 @@ pub fn Game.new(day_index: DayIndex) -> Game {
   game
 }
 
-pub fn Game.of_own_day(take own: OwnDay) -> Game {
+pub fn Game.of_own_day(take own: Day) -> Game {
   claim result.own == own and result.is_faithful()
 
-  var game = Game { day_index: 0, round: own.day.start(), own }
+  var game = Game { day_index: 0, round: own.start(), own }
   game.start_day(0)
   game
 }
 
 pub fn Game.day(self) -> read Day { day_of(@own, @day_index) }
 
-fn day_of(own: OwnDay?, day_index: DayIndex) -> read Day {
-  if own is some(made) { made.day } else { days.all[day_index] }
+fn day_of(own: Day?, day_index: DayIndex) -> read Day {
+  if own is some(made) { made } else { days.all[day_index] }
 }
 
 // A day that's played again counts once, at its best.

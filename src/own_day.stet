@@ -8,8 +8,6 @@ import ./ways
 pub const most_letters = 60
 const spare_crows = 3
 
-pub data OwnDay { day: Day, par: Size }
-
 // Each text is named by the option that gives it.
 pub type Words = say | want
 
@@ -31,11 +29,11 @@ pub fn Problem.message(self) -> Text {
   }
 }
 
-pub fn make(say: Str, want: Str, nets: [Net; town]) -> OwnDay {
+pub fn make(say: Str, want: Str, nets: [Net; town]) -> Day {
   claim if succeeds {
-    result.par == ways.par(result.day.proclamation, result.day.forgery, nets)
-      and result.day.flock == result.par + 3
-      and result.day.nets == nets
+    result.par == ways.par(result.proclamation, result.forgery, nets)
+      and result.flock == result.par + 3
+      and result.nets == nets
   }
 
   (said, wanted) = (capitals_of(say, :say), capitals_of(want, :want))
@@ -45,16 +43,15 @@ pub fn make(say: Str, want: Str, nets: [Net; town]) -> OwnDay {
   if proclamation == forgery { fail Problem.same_texts }
 
   par = ways.par(proclamation, forgery, nets) else panic("no three nets rule out a forgery")
-  day = Day {
+  Day {
     proclamation,
     forgery,
     flock: par + spare_crows,
+    par,
     nets,
     advice: "Par is {par} crows. Press a to ask the old raven about a signal.",
     triumph: "The town believes every word.",
   }
-
-  OwnDay { day, par }
 }
 
 fn capitals_of(text: Str, words: Words) -> Text {

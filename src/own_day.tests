@@ -1,17 +1,15 @@
 const no_nets: [Net; town] = [:bare, :bare, :bare]
 
-fn texts_of(own: OwnDay) -> List<Text> {
-  [own.day.proclamation, own.day.forgery].map(
-    signals => signals.map(s => alphabet.spell(s)).join("")
-  )
+fn texts_of(own: Day) -> List<Text> {
+  [own.proclamation, own.forgery].map(signals => signals.map(s => alphabet.spell(s)).join(""))
 }
 
 test "small letters count as capitals, and the flock is par plus three" {
   own = make("Tax the poor", "Tax the rich", no_nets)
-  expect texts_of(own) == ["TAX THE POOR", "TAX THE RICH"] and own.par == 14 and own.day.flock == 17
+  expect texts_of(own) == ["TAX THE POOR", "TAX THE RICH"] and own.par == 14 and own.flock == 17
 
   netted = make("Tax the poor", "Tax the rich", parse_nets("right,right,right"))
-  expect netted.par == 20 and netted.day.flock == 23
+  expect netted.par == 20 and netted.flock == 23
 }
 
 test "the shorter text is filled out with spaces" {
@@ -20,7 +18,7 @@ test "the shorter text is filled out with spaces" {
 }
 
 test "a text has 1 to 60 characters" {
-  expect make("A".repeat(60), "B", no_nets).day.forgery.size == 30
+  expect make("A".repeat(60), "B", no_nets).forgery.size == 30
   expect make("", "A", no_nets) fails :empty(:say)
   expect make("A", "", no_nets) fails :empty(:want)
   expect make("A".repeat(61), "B", no_nets) fails :too_long(:say)
@@ -46,7 +44,7 @@ test "texts that come out the same are refused" {
 
 test "there have to be three known nets, which are in the order of the towers" {
   expect parse_nets("left,bare,bottom") == [:left, :bare, :bottom]
-  expect make("A", "B", parse_nets("middle,right,bare")).day.nets == [:middle, :right, :bare]
+  expect make("A", "B", parse_nets("middle,right,bare")).nets == [:middle, :right, :bare]
 
   list =
     each("", "left,right", "left,top,bare", "left,left,left,left", "left,left,left,", "left,,left")

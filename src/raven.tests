@@ -23,6 +23,7 @@ test "and any other day, with not a crow to spare" (
     proclamation: proclamation[..],
     forgery: forgery[..],
     flock,
+    par: flock,
     nets,
     advice: "",
     triumph: "",

@@ -235,7 +235,7 @@ fn draw_reckoning(edit frame: Frame, playing: Game) {
 
   if playing.own is some(own) {
     lines.push(figure("Par", own.par))
-    lines.push(figure("Crows spent", own.day.crows_spent(playing.round)))
+    lines.push(figure("Crows spent", own.crows_spent(playing.round)))
   }
 
   lines += [

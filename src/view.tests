@@ -611,7 +611,7 @@ test "crows that fly home aren't spent, and the spaces that filled out a text ar
 
 test "he can mend a signal that the crows agree with, which earns nothing but saves the bonus" {
   own = own_day.make("Tax the poor", "Tax the rich", [:bare, :bare, :bare])
-  var playing = Game.of_own_day(own_day.OwnDay { ..own, day: days.Day { ..own.day, flock: 24 } })
+  var playing = Game.of_own_day(days.Day { ..own, flock: 24 })
   playing.act(:confirm)
   while playing.selected != 0 { playing.act(:next_signal) }
   roost(edit playing, 0b11111)
