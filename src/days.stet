@@ -4,7 +4,7 @@ import ./golay { Signal }
 import ./round { Net, Round }
 
 // The king's words and the crows' forgery have the same number of signals. Par is the fewest crows
-// that make the forgery.
+// that make the forgery, and the flock is the usual one, before the hawk comes.
 pub data Day {
   proclamation: List<Signal>,
   forgery: List<Signal>,
@@ -76,9 +76,15 @@ pub const perfect_bonus = 50
 // `helped` counts those of the forged signals that the raven marked.
 pub data Score { forged: Size, helped: Size, spoiled: Size, is_perfect: Bool, spare_crows: Size }
 
-pub fn Day.start(self) -> Round { Round.new(@proclamation, @flock, @nets) }
+// How many crows the king's hawk tries to scare off each day.
+pub type Hawk = Int where 0 <= it <= 5
 
-pub fn Day.crows_spent(self, playing: Round) -> Int { @flock - playing.flock }
+// He stops at par, since every day's forgery has to stay within reach.
+pub fn Day.scared_off(self, hawk: Hawk) -> Size { min(hawk, @flock - @par) }
+
+pub fn Day.start(self, hawk: Hawk = 0) -> Round {
+  Round.new(@proclamation, @flock - @scared_off(hawk), @nets)
+}
 
 // Returns true if the crows want this signal changed.
 pub fn Day.is_target(self, at: Size) -> Bool { @proclamation[at] != @forgery[at] }

@@ -1,6 +1,6 @@
 // The state of a game, and what each of the player's actions does to it. It knows nothing about
 // keys or the screen.
-import ./days { Day, DayIndex }
+import ./days { Day, DayIndex, Hawk }
 import ./golay { Shutters }
 import ./keeper { Keeper }
 import ./raven
@@ -30,6 +30,7 @@ pub type Game {
   // A day of the player's own is the first and only day of its game.
   pub readonly own: Day? = none,
   pub readonly day_index: DayIndex,
+  pub readonly hawk: Hawk,
   pub readonly round: Round,
   pub readonly scene: Scene = :roosting,
   pub readonly selected: Size = 0,
@@ -56,18 +57,18 @@ pub type Game {
       and working.reading()?.signal == @round.slots[@selected].relayed()
   }
 
-pub fn Game.new(day_index: DayIndex) -> Game {
+pub fn Game.new(day_index: DayIndex, hawk: Hawk = 0) -> Game {
   claim result.day_index == day_index and result.is_faithful()
 
-  var game = Game { day_index, round: days.all[day_index].start() }
+  var game = Game { day_index, hawk, round: days.all[day_index].start(hawk) }
   game.start_day(day_index)
   game
 }
 
-pub fn Game.of_own_day(take own: Day) -> Game {
+pub fn Game.of_own_day(take own: Day, hawk: Hawk = 0) -> Game {
   claim result.own == own and result.is_faithful()
 
-  var game = Game { day_index: 0, round: own.start(), own }
+  var game = Game { day_index: 0, hawk, round: own.start(hawk), own }
   game.start_day(0)
   game
 }
@@ -77,6 +78,10 @@ pub fn Game.day(self) -> read Day { day_of(@own, @day_index) }
 fn day_of(own: Day?, day_index: DayIndex) -> read Day {
   if own is some(made) { made } else { days.all[day_index] }
 }
+
+pub fn Game.scared_off(self) -> Size { @day().scared_off(@hawk) }
+
+pub fn Game.crows_spent(self) -> Int { @day().flock - @scared_off() - @round.flock }
 
 // A day that's played again counts once, at its best.
 pub fn Game.points(self) -> Int { @best_points.sum() }
@@ -133,7 +138,7 @@ fn Game.start_day(edit self, day_index: DayIndex) {
   claim @is_faithful()
 
   @day_index = day_index
-  @round = day_of(@own, day_index).start()
+  @round = day_of(@own, day_index).start(@hawk)
   @scene = :roosting
   @selected = 0
   @cursor = 0

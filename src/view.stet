@@ -235,7 +235,7 @@ fn draw_reckoning(edit frame: Frame, playing: Game) {
 
   if playing.own is some(own) {
     lines.push(figure("Par", own.par))
-    lines.push(figure("Crows spent", own.crows_spent(playing.round)))
+    lines.push(figure("Crows spent", playing.crows_spent()))
   }
 
   lines += [
@@ -286,7 +286,8 @@ fn draw_country(edit frame: Frame, playing: Game, selected: Size?) {
     "Your own day"
   }
 
-  status = "{heading}   Score {playing.points()}"
+  scared = if playing.scared_off() > 0 { "   Scared off {playing.scared_off()}" } else { "" }
+  status = "{heading}{scared}   Score {playing.points()}"
   frame.put(width - 1 - status.size, 0, status, art.plain)
   art.draw_hills(edit frame, 2, playing.round)
   draw_strip(edit frame, playing, selected)
