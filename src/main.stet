@@ -1,5 +1,5 @@
-// crows [--day N]
-// crows --say TEXT --want TEXT [--nets A,B,C]
+// crows [--day N] [--hawk N]
+// crows --say TEXT --want TEXT [--nets A,B,C] [--hawk N]
 // crows check [--crows N]
 import cli
 import io
@@ -19,12 +19,14 @@ data Options {
   say: cli.AnyText?,   // play a day of your own, with this proclamation
   want: cli.AnyText?,  // and this forgery
   nets: Text?,         // and these nets, each bare, left, middle, right or bottom
+  hawk: days.Hawk?,    // a hawk scares off N crows a day, but leaves par
   command: Command?,
 }
   where (say is none) == (want is none), "--say and --want have to be given together",
     nets is none or say is not none, "--nets needs --say and --want",
     say is none or day is none, "--say, --want and --nets can't be used with --day",
-    say is none or command is none, "--say, --want and --nets can't be used with check"
+    say is none or command is none, "--say, --want and --nets can't be used with check",
+    hawk is none or command is none, "--hawk can't be used with check"
 
 type DayNumber = Int where 1 <= it <= days.count
 
@@ -40,6 +42,7 @@ Options is cli.Cli {
   say as "--say TEXT",
   want as "--want TEXT",
   nets as "--nets A,B,C",
+  hawk as "--hawk N",
   command as "COMMAND"
 }
 
@@ -90,10 +93,11 @@ fn print_totals(most_crows: survey.Crows, promised: Int, others: Int) {
 const time_to_stop = 5s
 
 fn new_game(options: Options) -> Game {
+  hawk = options.hawk else 0
   (some(say), some(want)) =
-    (options.say, options.want) else return Game.new((options.day else 1) - 1)
+    (options.say, options.want) else return Game.new((options.day else 1) - 1, hawk)
   nets = own_day.parse_nets(options.nets else "bare,bare,bare")
-  Game.of_own_day(own_day.make(say.text(), want.text(), nets))
+  Game.of_own_day(own_day.make(say.text(), want.text(), nets), hawk)
 }
 
 fn play(asked: Options) -> u8 {

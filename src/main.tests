@@ -154,6 +154,67 @@ test "a day of your own starts with its texts and nets" with scenarios {
   })
 }
 
+test "a bad hawk is refused with the reason, terminal or no terminal" with scenarios {
+  scenarios.run(main, autostart: false, () => {
+    for (arguments, reason) in [
+      ("--hawk 6", "0 to 5"),
+      ("--hawk -1", "0 to 5"),
+      ("--hawk two", "has to be an integer"),
+      ("--hawk 1.5", "has to be an integer"),
+      ("--hawk", "needs a value"),
+      ("--hawk 1 check", "--hawk can't be used with check"),
+      ("--hawk 0 check", "--hawk can't be used with check"),
+      ("check --hawk 1", "--hawk can't be used with check"),
+    ] {
+      ran = run_command(arguments)
+      message = ran.stderr.lines()[0]
+      expect ran.exit_code == 2 and ran.stdout == ""
+      expect message.contains("--hawk") and message.contains(reason)
+      expect start_command(arguments, has_terminal: true).wait_for_exit(1s) == 2
+    }
+  })
+}
+
+test "--help mentions the hawk" with scenarios {
+  scenarios.run(main, autostart: false, () => {
+    expect run_command("--help").stdout.contains("--hawk N")
+  })
+}
+
+// What's shown once the rules are put away.
+fn first_screen(arguments: Str) -> Text {
+  app = start_command(arguments, has_terminal: true)
+  app.type_text("\r")
+  expect becomes_true(1s, () => screen_of(app).contains("? help  q quit"))
+  screen = screen_of(app)
+  app.type_text("q")
+  expect app.wait_for_exit(1s) == 0
+  screen
+}
+
+test "the hawk comes alone, with --day, or on a day of your own" with scenarios {
+  own = `--say "Tax the poor" --want "Tax the rich"`
+  scenarios.run(main, autostart: false, () => {
+    for (arguments, heading, free) in [
+      ("{own} --hawk 2", "Your own day   Scared off 2", "15"),
+      ("{own} --hawk 2 --nets right,right,right", "Your own day   Scared off 2", "21"),
+      ("--hawk 3", "Day 1 of 5   Scared off 3", " 5"),
+      ("--hawk 5", "Day 1 of 5   Scared off 3", " 5"),
+      ("--day 2 --hawk 1", "Day 2 of 5   Scared off 1", "14"),
+    ] {
+      screen = first_screen(arguments)
+      expect screen.contains(heading) and screen.contains("Free crows           {free}")
+    }
+  })
+}
+
+test "--hawk 0 is the same as no hawk" with scenarios {
+  scenarios.run(main, autostart: false, () => {
+    screen = first_screen("--hawk 0")
+    expect screen == first_screen("") and screen.contains("Free crows            8")
+  })
+}
+
 test "the game says so if there's no terminal" with scenarios {
   scenarios.run(main, autostart: false, () => {
     ran = run_command("")

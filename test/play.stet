@@ -48,6 +48,15 @@ fn main() {
     ("q", "The crows scored 73."),
   ])
 
+  // The hawk leaves just the five crows that it takes, and comes again the next day.
+  play("{program} --hawk 3", [
+    ("", "3 crows or fewer"),
+    ("\r", "Day 1 of 5   Scared off 3   Score 0"),
+    ("jl l l l jh s", "Forged! The keeper reads \"FR\""),
+    ("\rss\r", "Day 2 of 5   Scared off 1   Score 70"),
+    ("q", "The crows scored 70."),
+  ])
+
   // The raven has the most to work out at the Palace, where he's asked about all 30 signals.
   (said, wanted) = ("A".repeat(60), "_".repeat(60))
   started = Clock.monotonic()
