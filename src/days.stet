@@ -80,7 +80,11 @@ pub data Score { forged: Size, helped: Size, spoiled: Size, is_perfect: Bool, sp
 pub type Hawk = Int where 0 <= it <= 5
 
 // He stops at par, since every day's forgery has to stay within reach.
-pub fn Day.scared_off(self, hawk: Hawk) -> Size { min(hawk, @flock - @par) }
+pub fn Day.scared_off(self, hawk: Hawk) -> Size {
+  claim if @flock - hawk >= @par { result == hawk } else { @flock - result == @par }
+
+  min(hawk, @flock - @par)
+}
 
 pub fn Day.start(self, hawk: Hawk = 0) -> Round {
   Round.new(@proclamation, @flock - @scared_off(hawk), @nets)

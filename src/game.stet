@@ -51,6 +51,15 @@ pub type Game {
   // No other day or finale follows a day of the player's own.
   claim @own is none or (@day_index == 0 and @scene is not :finale)
 
+  // Whatever was played before, the crows that start a day and those that were scared off add up to
+  // its usual flock.
+  claim if @round.tower == 0 {
+    @round.flock + day_of(@own, @day_index).scared_off(@hawk) == day_of(@own, @day_index).flock
+  }
+
+  // No day starts with too few crows for its forgery.
+  claim if @round.tower == 0 { @round.flock >= day_of(@own, @day_index).par }
+
   // The keeper on screen sees the shutters that are being sent, and reads what will be passed on.
   claim if @scene is :watching(working) {
     @round.slots[@selected].shown() == working.seen
@@ -58,7 +67,7 @@ pub type Game {
   }
 
 pub fn Game.new(day_index: DayIndex, hawk: Hawk = 0) -> Game {
-  claim result.day_index == day_index and result.is_faithful()
+  claim result.day_index == day_index and result.hawk == hawk and result.is_faithful()
 
   var game = Game { day_index, hawk, round: days.all[day_index].start(hawk) }
   game.start_day(day_index)
@@ -66,7 +75,7 @@ pub fn Game.new(day_index: DayIndex, hawk: Hawk = 0) -> Game {
 }
 
 pub fn Game.of_own_day(take own: Day, hawk: Hawk = 0) -> Game {
-  claim result.own == own and result.is_faithful()
+  claim result.own == own and result.hawk == hawk and result.is_faithful()
 
   var game = Game { day_index: 0, hawk, round: own.start(hawk), own }
   game.start_day(0)
@@ -79,7 +88,12 @@ fn day_of(own: Day?, day_index: DayIndex) -> read Day {
   if own is some(made) { made } else { days.all[day_index] }
 }
 
-pub fn Game.scared_off(self) -> Size { @day().scared_off(@hawk) }
+pub fn Game.scared_off(self) -> Size {
+  claim if @round.tower == 0 { @round.flock + result == @day().flock }
+  claim result <= @hawk
+
+  @day().scared_off(@hawk)
+}
 
 pub fn Game.crows_spent(self) -> Int { @day().flock - @scared_off() - @round.flock }
 
@@ -101,6 +115,8 @@ pub fn Game.act(edit self, action: Action) {
 
   // The raven moves no crow.
   claim if action is :ask { @round == old @round }
+
+  claim @hawk == old @hawk
   claim never panics
 
   if @shows_help {
