@@ -1,10 +1,6 @@
 # Notes
 ## Open questions
-- **Should the hawk be able to make a day's forgery impossible?** His ticket has him scare off N
-  crows every day, but doesn't lift rules 6 and 11, which need a flock of at least par. So he stops
-  at par. That's at most 3 crows on day 1 or a day of your own, 1 on day 2, and none on days 3 to 5,
-  so `--hawk 4` and `--hawk 5` play as `--hawk 3` does. For him to take more, either those rules
-  have to give way or the usual flocks have to grow.
+None.
 
 ## What must always hold
 1. With three crows or fewer on each signal, the proclamation arrives letter for letter.
@@ -80,10 +76,13 @@
   gives the first answer that applies: it's lost; it already reads as the crows want; it can't be
   forged now, for the nets or for want of crows, counting those that roost; wait, since no cheapest
   way uses this tower; or his marks for this tower, with the crows needed here and in all.
+- He weighs one signal at a time against the whole flock, so his marks on several may need more
+  crows than I have. The owner has settled that.
 - Of the cheapest ways that use this tower, he marks one that keeps the most of the crows already on
   the signal. Of those, he takes one with the fewest crows here.
 - He moves no crow. A signal's marks stay until the proclamation is sent, he's asked about it again,
-  or the day restarts, so the replay has none. His words stay until the next key.
+  or the day restarts, so the replay has none. His words stay until the next key, but may outlast the
+  rules screen, and keys that do nothing. The owner has settled that.
 - Without color, a mark can be seen, and hides no crow, shutter, net or cursor.
 - Forging a signal that he has marked scores 10 in place of 20, however often he's asked and at
   whichever tower. His other answers are free, and restarting the day clears the charge.
@@ -95,6 +94,8 @@
   is `--hawk` with `check`, even `--hawk 0`.
 - Whenever a day starts or restarts, he scares N crows off its usual flock, or as many as leave par
   if that's fewer. His work never piles up.
+- He never makes a forgery impossible. The owner has settled that he stops at par, and that the
+  usual flocks stay.
 - Crows that he has scared off aren't free, spare or spent, and the raven doesn't count on them.
 - The heading gives the number that he did scare off today, as in "Scared off 2", unless it's 0. It
   fits 80 by 24, with the title, the day and the score whole.
