@@ -432,6 +432,38 @@ test "on day 3, he says to wait for one signal, marks the next and has nothing t
   expect marks_on(playing) == 0
 }
 
+test "he says to call back a stray crow, and doing as he says forges the signal" {
+  var playing = started(0)
+  stray = shutters_at([(1, 1)])
+  roost(edit playing, stray)
+  expect ask_about(edit playing, 0)
+    == "Call back 1 unmarked crow. My marks take 5 here, and 5 in all."
+  roost(edit playing, stray)
+  expect ask_about(edit playing, 0) == "Roost on my marks. That's 5 crows here, and 5 in all."
+  roost(edit playing, marks_on(playing))
+  send_to(edit playing, round.town)
+  expect playing.points() == 63
+}
+
+test "crows on his marks aren't to be called back" {
+  var playing = started(0)
+  roost(edit playing, 0b000000_111111_000000_000000)
+  expect ask_about(edit playing, 0)
+    == "Call back 2 unmarked crows. My marks take 5 here, and 5 in all."
+  expect marks_on(playing) == 0b000000_011110_100000_000000
+}
+
+test "when he says to wait, all the signal's crows are to be called back" {
+  (crows, ending) = each(
+    (0b000000_000000_000000_000000, "so wait."),
+    (0b100000_000000_000000_000000, "so call back 1 crow and wait."),
+    (0b100000_100000_100000_100000, "so call back 4 crows and wait."),
+  )
+  var playing = started(2)
+  roost(edit playing, u32(crows))
+  expect ask_about(edit playing, 0) == "No cheapest way uses this tower, {ending}"
+}
+
 test "at the last tower, a net can rule a signal out" {
   var playing = started(2)
   send_to(edit playing, 2)
