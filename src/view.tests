@@ -464,6 +464,39 @@ test "when he says to wait, all the signal's crows are to be called back" {
   expect ask_about(edit playing, 0) == "No cheapest way uses this tower, {ending}"
 }
 
+type Sender = Int where 0 <= it < round.town
+
+// The number of crows that these words say to call back.
+fn called_back(words: Str) -> Int? {
+  lower = words.lower_ascii()
+  (_, rest) = lower.cut_text("call back ")
+  rest?.words().first()?.to_int()
+}
+
+test "he counts just the crows that are off his marks, and doing as he says loses no signal" (
+  day: days.DayIndex,
+  tower: Sender,
+  tabs: u8,
+  perches: Perches,
+) {
+  var playing = started(day)
+  send_to(edit playing, tower)
+  for _ in 0..tabs { playing.act(:next_target) }
+  at = playing.selected
+  roost(edit playing, jam_of(perches))
+  words = ask_about(edit playing, at)
+  if words.starts_with("It can't be forged now") { return }
+
+  sender = screens.tower_at(screen_of(playing), 1, 10)
+  strays = (sender.crows() & ~sender.ravens_marks()).count_ones()
+  expect called_back(words) == if strays > 0 { strays } else { none }
+  expect words.ends_with(if sender.ravens_marks() == 0 { " wait." } else { " in all." })
+
+  roost_on_marks(edit playing)
+  send_to(edit playing, tower + 1)
+  expect playing.round.slots[at].signal is not none
+}
+
 test "at the last tower, a net can rule a signal out" {
   var playing = started(2)
   send_to(edit playing, 2)
