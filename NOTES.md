@@ -22,6 +22,8 @@ None.
 13. The crows that I start a day with, and those that the heading says were scared off, add up to
     that day's usual flock.
 14. Without the hawk, every day has its usual flock, and nothing on the screen speaks of him.
+15. When the raven marks a signal or says to wait, he tells me to call back just as many crows as
+    are on it and off his marks.
 
 ## Other rules
 - An unreadable signal stays lost. The towers after it pass on a blot in its place, and nobody asks
@@ -76,6 +78,7 @@ None.
   gives the first answer that applies: it's lost; it already reads as the crows want; it can't be
   forged now, for the nets or for want of crows, counting those that roost; wait, since no cheapest
   way uses this tower; or his marks for this tower, with the crows needed here and in all.
+- He speaks of calling crows back only when he marks or says to wait, and there are some to call.
 - He weighs one signal at a time against the whole flock, so his marks on several may need more
   crows than I have. The owner has settled that.
 - Of the cheapest ways that use this tower, he marks one that keeps the most of the crows already on

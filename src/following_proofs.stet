@@ -97,7 +97,7 @@ fn roost_on_one(edit playing: Round, at: Size, wanted: Signal) {
 
   proof nothing_to_change_costs_nothing(playing.nets, playing.tower)
   proof nothing_to_change_costs_nothing(playing.nets, playing.tower + 1)
-  if ask(playing, at, wanted) is :roost(marks, _) { roost_on(edit playing, at, marks) }
+  if ask(playing, at, wanted) is :roost(marks, _, _) { roost_on(edit playing, at, marks) }
 }
 
 fn roost_on(edit playing: Round, at: Size, marks: Shutters) {

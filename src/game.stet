@@ -194,7 +194,7 @@ fn Game.ask_raven(edit self) {
 
   answer = raven.ask(@round, @selected, @day().forgery[@selected])
   @notice = "Raven: {answer.words()}"
-  if answer is :roost(marks, _) {
+  if answer is :roost(marks, _, _) {
     @marks[@selected] = marks
     @ever_marked.add(@selected)
   }

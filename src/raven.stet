@@ -5,14 +5,14 @@ import ./golay { Shutters, Signal }
 import ./round { Net, Round, Slot, Tower, town }
 import ./ways { Change }
 
-// He gives the first of these that applies.
+// He gives the first of these that applies. Strays are the signal's crows that are off his marks.
 pub type Answer =
   | lost
   | as_wanted
   | netted
   | too_few_crows(needed: Size, left: Size)
-  | wait
-  | roost(marks: Shutters, in_all: Size)
+  | wait(strays: Size)
+  | roost(marks: Shutters, in_all: Size, strays: Size)
 
 pub fn Answer.words(self) -> Text {
   match self {
@@ -21,9 +21,13 @@ pub fn Answer.words(self) -> Text {
     :netted => "It can't be forged now, because of the nets."
     :too_few_crows(needed, left) =>
       "It can't be forged now. It takes {needed} crows, and the flock has {left} left."
-    :wait => "No cheapest way uses this tower, so wait."
-    :roost(marks, in_all) =>
+    :wait(0) => "No cheapest way uses this tower, so wait."
+    :wait(strays) =>
+      "No cheapest way uses this tower, so call back {strays.with_noun("crow")} and wait."
+    :roost(marks, in_all, 0) =>
       "Roost on my marks. That's {marks.count_ones()} crows here, and {in_all} in all."
+    :roost(marks, in_all, strays) => "Call back {strays.with_noun("unmarked crow")}. "
+      + "My marks take {marks.count_ones()} here, and {in_all} in all."
   }
 }
 
@@ -74,8 +78,8 @@ pub fn ask(playing: Round, at: Size, wanted: Signal) -> Answer {
     a_step_starts_a_way(playing.nets, playing.tower, signal, wanted, best_step, chosen)
   }
 
-  marks = best else return :wait
-  :roost(marks, in_all)
+  marks = best else return :wait(slot.crows.count_ones())
+  :roost(marks, in_all, (slot.crows & ~marks).count_ones())
 }
 
 // A tie goes to the jam with fewer crows, so that marks which have been filled are given again.

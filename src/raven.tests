@@ -90,13 +90,14 @@ test "he answers as a plain search does" (
   if fewest > flock {
     expect answer == :too_few_crows(fewest, flock)
   } else if most_kept(playing, signal, wanted, fewest) is some(kept) {
-    :roost(marks, in_all) = answer else panic("he marked nothing")
+    :roost(marks, in_all, strays) = answer else panic("he marked nothing")
     next = Slot { signal, crows: marks }.relayed() else panic("his marks blot the signal")
     expect in_all == fewest and next != signal and marks & nets[tower].shutters == 0
     expect planner.fewest_crows(next, wanted, nets[tower + 1..]) == fewest - marks.count_ones()
     expect (marks & playing.slots[0].crows).count_ones() == kept
+    expect strays == playing.slots[0].crows.count_ones() - kept
   } else {
-    expect answer is :wait
+    expect answer == :wait(playing.slots[0].crows.count_ones())
   }
 }
 
@@ -107,7 +108,7 @@ test "marks that have been filled are given again" (
 ) {
   var playing = Round.new([signal], 24, nets)
   answer = ask(playing, 0, wanted)
-  if answer is :roost(marks, _) { roost_on(edit playing, 0, marks) }
+  if answer is :roost(marks, _, _) { roost_on(edit playing, 0, marks) }
   expect ask(playing, 0, wanted) == answer
 }
 
@@ -119,6 +120,6 @@ test "a lost signal comes before any other answer" {
 
 test "crows that are roosting count as part of the flock" {
   playing = round_at(0, 0, 5, [:bare; town], 0b11111 << 19)
-  expect playing.free_crows() == 0 and ask(playing, 0, 1) is :roost(_, 5)
+  expect playing.free_crows() == 0 and ask(playing, 0, 1) is :roost(_, 5, _)
   expect ask(round_at(0, 0, 4, [:bare; town], 0), 0, 1) == :too_few_crows(5, 4)
 }

@@ -18,9 +18,11 @@ spec fn is_right(
   }
 
   match answer {
-    :wait => fewest == waiting_cost(nets, tower, signal ^ wanted)
+    :wait(strays) => strays == crows.count_ones()
+      and fewest == waiting_cost(nets, tower, signal ^ wanted)
       and every jam: Shutters { not starts_a_way(jam, nets, tower, signal, wanted) }
-    :roost(marks, in_all) => in_all == fewest
+    :roost(marks, in_all, strays) => in_all == fewest
+      and strays == (crows & ~marks).count_ones()
       and starts_a_way(marks, nets, tower, signal, wanted)
       and every jam: Shutters {
         if starts_a_way(jam, nets, tower, signal, wanted) {

@@ -392,7 +392,8 @@ test "the raven's marks keep the crows that they can, move none, and stay" {
   var playing = started(0)
   crows = shutters_at([(1, 1), (2, 2), (4, 3)])
   roost(edit playing, crows)
-  expect ask_about(edit playing, 0) == "Roost on my marks. That's 5 crows here, and 5 in all."
+  expect ask_about(edit playing, 0)
+    == "Call back 1 unmarked crow. My marks take 5 here, and 5 in all."
   marks = marks_on(playing)
   others = shutters_at([(2, 3), (2, 4), (2, 5), (3, 1), (3, 2), (3, 4)])
   expect marks.count_ones() == 5 and marks & ~others == shutters_at([(2, 2), (4, 3)])
