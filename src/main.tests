@@ -1,6 +1,8 @@
 // These tests run the real main on a simulated machine.
 import extra/tui
 import server/scenarios { CommandResult, HostProcess, becomes_true, run_command, start_command }
+import ./golay { Shutters }
+import ./planner
 
 test "check prints a row for each number of crows" with scenarios {
   scenarios.run(main, autostart: false, () => {
@@ -130,6 +132,68 @@ test "the game starts on the day that's asked for, and ends at q or Ctrl-C" with
     expect becomes_true(1s, () => screen_of(app).contains("Day 3 of 5"))
     app.type_text(key)
     expect app.wait_for_exit(1s) == exit_code
+  })
+}
+
+// Walks the cursor over the whole tower and back to the top left, and roosts on these shutters.
+fn keys_to_roost(jam: Shutters) -> Text {
+  var keys = ""
+  for shutter in 0..24 {
+    if jam & (0x80_0000 >> shutter) != 0 { keys += " " }
+    keys += if shutter % 6 == 5 { "lj" } else { "l" }
+  }
+
+  keys
+}
+
+fn keys_to_forge(day: days.Day, at: Size) -> Text {
+  jam = planner.jam_between(day.proclamation[at], day.forgery[at], :bare)
+  keys_to_roost(jam else panic("there's no net"))
+}
+
+fn press(app: HostProcess, keys: Str, expected: Str) {
+  app.type_text(keys)
+  expect becomes_true(20s, () => screen_of(app).contains(expected))
+}
+
+// Presses q, and returns the score that's printed.
+fn score_on_quitting(app: HostProcess) -> Int? {
+  app.type_text("q")
+  expect app.wait_for_exit(1s) == 0
+  screen = screen_of(app)
+  screen.trim().strip_prefix("The crows scored ")?.strip_suffix(".")?.to_int()
+}
+
+test "quitting counts a day that has left Rook's Tor, and no other" with scenarios {
+  (sendings, score) = each(("ss", 73), ("s", 0), ("", 0))
+  shows_rules = each(false, true)
+  scenarios.run(main, autostart: false, () => {
+    app = start_command("", has_terminal: true)
+    press(app, "\r{sendings}{keys_to_forge(days.all[0], 0)}s", "Forged!")
+    expect screen_of(app).contains("Score 0")
+    if shows_rules { press(app, "?", "3 crows or fewer") }
+    expect score_on_quitting(app) == score
+  })
+}
+
+test "restarting counts a day that has left Rook's Tor, and no other" with scenarios {
+  (sendings, score) = each(("ss", 73), ("s", 0), ("", 0))
+  scenarios.run(main, autostart: false, () => {
+    app = start_command("", has_terminal: true)
+    press(app, "\r{sendings}{keys_to_forge(days.all[0], 0)}s", "Forged!")
+    press(app, "r", "Free crows            8")
+    expect screen_of(app).contains("Day 1 of 5   Score {score}")
+    expect score_on_quitting(app) == score
+  })
+}
+
+test "signals that have left Rook's Tor count before the replay gets to them" with scenarios {
+  day = days.all[1]
+  scenarios.run(main, autostart: false, () => {
+    app = start_command("--day 2", has_terminal: true)
+    press(app, "\rss{keys_to_forge(day, 0)}]{keys_to_forge(day, 1)}s", "The keeper's trap")
+    expect screen_of(app).contains(`Rook's Tor: "SH"`)
+    expect score_on_quitting(app) == 91
   })
 }
 
