@@ -113,6 +113,9 @@ pub fn Game.act(edit self, action: Action) {
   claim @keeps_points(old @best_points, old @day_index)
   claim @points() >= old @points()
 
+  // A replay only shows what was sent, so the score is the same however it's watched or left.
+  claim if old @scene is :watching(_) { @best_points == old @best_points }
+
   // The raven moves no crow.
   claim if action is :ask { @round == old @round }
 
