@@ -24,6 +24,8 @@ None.
 14. Without the hawk, every day has its usual flock, and nothing on the screen speaks of him.
 15. When the raven marks a signal or says to wait, he tells me to call back just as many crows as
     are on it and off his marks.
+16. Once I've sent from Rook's Tor, the day counts the same whether I watch, skip, restart or quit
+    by `q`.
 
 ## Other rules
 - An unreadable signal stays lost. The towers after it pass on a blot in its place, and nobody asks
@@ -39,6 +41,8 @@ None.
 - No crow can roost on a signal that's already lost.
 - Damage to a signal that the crows agree with scores nothing, and loses the perfect bonus.
 - A day can be played again until you go on from it, and counts once, at its best. Nothing is saved.
+- While a replay lasts, the heading keeps the old score. Leaving a day before I've sent from Rook's
+  Tor counts nothing.
 - The last two of the five days can only be forged by fooling two towers in turn with the same signal.
 - Only signals with crows on them are shown being decoded.
 - The replay has a twelfth lamp, for the parity check, which is named and set apart from the ring's

@@ -95,6 +95,8 @@ pub fn Day.is_target(self, at: Size) -> Bool { @proclamation[at] != @forgery[at]
 
 // Scores what the town has read. `marked` has the place of each signal that the raven has marked.
 pub fn Day.score(self, arrived: Round, marked: Set<Size> = Set()) -> Score {
+  require arrived.slots.size == @forgery.size
+
   var forged = 0, helped = 0, spoiled = 0, is_perfect = true
   for at, slot in arrived.slots {
     if slot.signal != @forgery[at] { is_perfect = false }

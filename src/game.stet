@@ -38,6 +38,7 @@ pub type Game {
   pub readonly notice: Text = "",
   pub readonly shows_help: Bool = true,
   best_points: [Int; days.count] = [0; days.count],
+  best_before_sending: [Int; days.count] = [0; days.count],
 
   // The shutters that the raven has marked at this tower, for each signal that has any.
   marks: Map<Size, Shutters> = Map(),
@@ -59,6 +60,10 @@ pub type Game {
 
   // No day starts with too few crows for its forgery.
   claim if @round.tower == 0 { @round.flock >= day_of(@own, @day_index).par }
+
+  // From the moment that it leaves the last tower, a day counts for no less than its reckoning.
+  claim if @scene is :watching(_) and @round.is_at_last_tower() { @has_counted(@round.sent()) }
+  claim if @round.has_arrived() { @has_counted(@round) }
 
   // The keeper on screen sees the shutters that are being sent, and reads what will be passed on.
   claim if @scene is :watching(working) {
@@ -99,6 +104,11 @@ pub fn Game.crows_spent(self) -> Int { @day().flock - @scared_off() - @round.flo
 
 // A day that's played again counts once, at its best.
 pub fn Game.points(self) -> Int { @best_points.sum() }
+
+// The heading doesn't give away how a replay will end.
+pub fn Game.shown_points(self) -> Int {
+  if @scene is :watching(_) { @best_before_sending.sum() } else { @points() }
+}
 
 pub fn Game.score(self) -> days.Score { @day().score(@round, @ever_marked) }
 
@@ -184,10 +194,7 @@ fn Game.roost(edit self, action: Action) {
     :next_target => @select_target(@selected + 1)
     :confirm => @round.toggle_crow(@selected, @cursor) catch refusal { @notice = refusal.message }
     :ask => @ask_raven()
-    :send => {
-      @marks.clear()
-      @watch_from(0)
-    }
+    :send => @send()
     :restart | :help => {}
   }
 }
@@ -205,6 +212,8 @@ fn Game.ask_raven(edit self) {
 
 // The cursor wraps around at the edges.
 fn Game.move_cursor(edit self, down: Int, across: Int) {
+  require -1 <= down <= 1, -1 <= across <= 1
+
   row = (@cursor / columns + down).floor_mod(rows)
   @cursor = row * columns + (@cursor + across).floor_mod(columns)
 }
@@ -223,8 +232,27 @@ fn Game.select_target(edit self, first: Size) {
   }
 }
 
+// The day is counted as it leaves the last tower, since the player may not stay for the replay.
+fn Game.send(edit self) {
+  proved require @scene is :roosting
+  claim if (old self).is_faithful() and (old self).has_few_crows() { @is_faithful() }
+  claim @keeps_points(old @best_points, old @day_index)
+
+  @marks.clear()
+  @best_before_sending = @best_points
+  if @round.is_at_last_tower() {
+    earned = @day().score(@round.sent(), @ever_marked).points()
+    @best_points[@day_index] = max(@best_points[@day_index], earned)
+  }
+
+  @watch_from(0)
+}
+
 // Watches the next signal that has crows on it. After the last, the proclamation moves on.
 fn Game.watch_from(edit self, first: Size) {
+  proved require not @round.has_arrived()
+  proved require if @round.is_at_last_tower() { @has_counted(@round.sent()) }
+
   for at in first..@round.slots.size {
     if @round.slots[at].crows != 0 and @round.slots[at].shown() is some(seen) {
       @selected = at
@@ -237,8 +265,9 @@ fn Game.watch_from(edit self, first: Size) {
 }
 
 fn Game.hurry_keeper(edit self) {
+  proved require @scene is :watching(_)
   claim if (old self).is_faithful() and (old self).has_few_crows() { @is_faithful() }
-  claim @keeps_points(old @best_points, old @day_index)
+  claim @best_points == old @best_points
 
   if edit @scene is :watching(working) and not working.is_done {
     working.finish()
@@ -248,15 +277,14 @@ fn Game.hurry_keeper(edit self) {
 }
 
 fn Game.pass_on(edit self) {
+  proved require not @round.has_arrived()
+  proved require if @round.is_at_last_tower() { @has_counted(@round.sent()) }
   claim if (old self).is_faithful() and (old self).has_few_crows() { @is_faithful() }
-  claim @keeps_points(old @best_points, old @day_index)
+  claim @best_points == old @best_points
 
   @round.send()
   @scene = if @round.has_arrived() { :reckoning } else { :roosting }
   @select_target(0)
-  if @round.has_arrived() {
-    @best_points[@day_index] = max(@best_points[@day_index], @score().points())
-  }
 }
 
 // The tower that holds the proclamation has just what the king said.
@@ -264,6 +292,10 @@ spec fn Game.is_faithful(self) -> Bool { @round.holds(@day().proclamation) }
 
 spec fn Game.has_few_crows(self) -> Bool {
   every slot in @round.slots { slot.crows.count_ones() <= 3 }
+}
+
+spec fn Game.has_counted(self, arrived: Round) -> Bool {
+  @best_points[@day_index] >= day_of(@own, @day_index).score(arrived, @ever_marked).points()
 }
 
 spec fn Game.keeps_points(self, before: [Int; days.count], played: DayIndex) -> Bool {

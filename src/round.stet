@@ -63,6 +63,8 @@ pub fn bit_of(shutter: Shutter) -> Shutters {
 
 pub fn Round.has_arrived(self) -> Bool { @tower == town }
 
+pub fn Round.is_at_last_tower(self) -> Bool { @tower == town - 1 }
+
 pub fn Round.net_on(self, tower: Tower) -> Net {
   if tower == town { :bare } else { @nets[tower] }
 }
@@ -170,6 +172,14 @@ pub fn Round.send(edit self) {
   @flock -= @slots.sum(slot => slot.crows_spent())
   @slots = @slots.map(slot => Slot { signal: slot.relayed() })
   @tower += 1
+}
+
+// The round as it will be once this tower has sent it.
+pub fn Round.sent(take self) -> Round {
+  require not @has_arrived()
+
+  @send()
+  self
 }
 
 // The shutters that look shut from the next tower.

@@ -287,7 +287,7 @@ fn draw_country(edit frame: Frame, playing: Game, selected: Size?) {
   }
 
   scared = if playing.scared_off() > 0 { "   Scared off {playing.scared_off()}" } else { "" }
-  status = "{heading}{scared}   Score {playing.points()}"
+  status = "{heading}{scared}   Score {playing.shown_points()}"
   frame.put(width - 1 - status.size, 0, status, art.plain)
   art.draw_hills(edit frame, 2, playing.round)
   draw_strip(edit frame, playing, selected)

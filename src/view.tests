@@ -583,6 +583,38 @@ test "the charge follows a signal to a later tower, but not into the next day" {
   expect playing.points() == 63 + 91
 }
 
+test "all through the last replay, the day counts as at its reckoning, but the heading waits" (
+  perches: [Perches; 2],
+  is_helped: Bool,
+) {
+  var playing = started(0)
+  follow(edit playing, [[0b1111, 0, 0]])
+  playing.act(:confirm)
+  send_to(edit playing, 2)
+  if is_helped {
+    _ = ask_about(edit playing, 0)
+    roost_on_marks(edit playing)
+  } else {
+    roost(edit playing, jam_of(perches[0]))
+  }
+
+  playing.act(:next_signal)
+  roost(edit playing, jam_of(perches[1]))
+  playing.act(:send)
+  var skipped = copy playing
+  skipped.act(:send)
+  total = 10 + (figure_in(screen_of(skipped), "Points") else panic("there's no reckoning"))
+  while playing.scene is :watching(_) {
+    expect lines_of(playing)[0].ends_with("Score 10") and playing.points() == total
+    var restarted = copy playing
+    restarted.act(:restart)
+    expect lines_of(restarted)[0].ends_with("Score {total}")
+    playing.act(:confirm)
+  }
+
+  expect lines_of(playing)[0].ends_with("Score {total}") and lines_of(playing) == lines_of(skipped)
+}
+
 test "a marked signal that's only spoiled still scores 6" {
   var playing = started(0)
   _ = ask_about(edit playing, 0)
