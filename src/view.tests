@@ -792,6 +792,17 @@ test "following the raven through the longest day scores 353, and the whole cry 
   expect figure_in(screen_of(playing), "Crows spent") == 450 and playing.points() == 353
 }
 
+test "spare crows add 20 points at most, though the reckoning counts them all" {
+  for (start, spare) in [(longest_day(), 449), (started(2), 20)] {
+    var playing = copy start
+    follow(edit playing, [[0b100000_100000_100000_100000, 0, 0]])
+    expect figure_in(screen_of(playing), "Spare crows") == spare
+    expect figure_in(screen_of(playing), "Points") == 26 and playing.points() == 26
+  }
+
+  expect screen_of(Game.new(0)).text().contains("spare crow adds 1, up to 20 in all,")
+}
+
 // The free crows, and the number that the heading says were scared off, if it says any.
 fn free_and_scared(playing: Game) -> (Int?, Int?) {
   heading = lines_of(playing)[0]
