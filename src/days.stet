@@ -1,4 +1,6 @@
 // The king's proclamations, what the crows would rather he said, and how a day is scored.
+part days_proofs
+
 import ./alphabet
 import ./golay { Signal }
 import ./round { Net, Round }
@@ -96,9 +98,17 @@ pub fn Day.is_target(self, at: Size) -> Bool { @proclamation[at] != @forgery[at]
 // Scores what the town has read. `marked` has the place of each signal that the raven has marked.
 pub fn Day.score(self, arrived: Round, marked: Set<Size> = Set()) -> Score {
   require arrived.slots.size == @forgery.size
+  claim result.is_perfect == arrived.holds(@forgery)
+  spec earned = points_for(result.forged, result.helped, result.spoiled)
+  claim earned <= @worth(marked, @forgery.size)
+  claim if result.is_perfect { earned == @worth(marked, @forgery.size) }
 
   var forged = 0, helped = 0, spoiled = 0, is_perfect = true
   for at, slot in arrived.slots {
+    invariant is_perfect == every done in 0..at { arrived.slots[done].signal == @forgery[done] }
+    invariant points_for(forged, helped, spoiled) <= @worth(marked, at)
+    invariant if is_perfect { points_for(forged, helped, spoiled) == @worth(marked, at) }
+
     if slot.signal != @forgery[at] { is_perfect = false }
     if not @is_target(at) or slot.signal == @proclamation[at] { continue }
     if slot.signal == @forgery[at] { forged += 1 } else { spoiled += 1 }
