@@ -26,6 +26,8 @@ None.
     are on it and off his marks.
 16. Once I've sent from Rook's Tor, the day counts the same whether I watch, skip, restart or quit
     by `q`.
+17. On any day, a perfect forgery outscores every imperfect play in which the raven marked the same
+    signals.
 
 ## Other rules
 - An unreadable signal stays lost. The towers after it pass on a blot in its place, and nobody asks
@@ -40,6 +42,7 @@ None.
   blot a signal or fool a tower are spent for the day.
 - No crow can roost on a signal that's already lost.
 - Damage to a signal that the crows agree with scores nothing, and loses the perfect bonus.
+- The reckoning gives the true number of spare crows, though only 20 of them can score.
 - A day can be played again until you go on from it, and counts once, at its best. Nothing is saved.
 - While a replay lasts, the heading keeps the old score. Leaving a day before I've sent from Rook's
   Tor counts nothing.

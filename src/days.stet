@@ -74,6 +74,7 @@ pub const forged_points = 20
 pub const helped_points = 10
 pub const spoiled_points = 6
 pub const perfect_bonus = 50
+pub const most_spare_points = 20
 
 // `helped` counts those of the forged signals that the raven marked.
 pub data Score { forged: Size, helped: Size, spoiled: Size, is_perfect: Bool, spare_crows: Size }
@@ -123,5 +124,5 @@ pub fn Score.points(self) -> Int {
   mischief =
     (@forged - @helped) * forged_points + @helped * helped_points + @spoiled * spoiled_points
   if mischief == 0 { return 0 }
-  mischief + @spare_crows + if @is_perfect { perfect_bonus } else { 0 }
+  mischief + min(@spare_crows, most_spare_points) + if @is_perfect { perfect_bonus } else { 0 }
 }

@@ -38,7 +38,7 @@ const help = """
 
   A forged signal scores {days.forged_points}. Spoiling one that the crows want changed
   scores {days.spoiled_points}, and spoiling any other scores nothing. If you score, each
-  spare crow adds 1, and a perfect forgery adds {days.perfect_bonus}.
+  spare crow adds 1, up to {days.most_spare_points} in all, and a perfect forgery adds {days.perfect_bonus}.
 
   Press a to ask the old raven about a signal. Once he has marked its
   shutters, forging it scores {days.helped_points}. His other answers are free.
