@@ -256,6 +256,24 @@ test "a lost signal has no shutters, and is cried in the town as a blot" {
   ]
 }
 
+const lost_advice = "No crow can mend a lost signal. Choose another, or press r to start again."
+
+test "a lost signal has its own advice, which gives way to a refusal or the raven" {
+  var playing = started(0)
+  roost(edit playing, 0b1111)
+  send_to(edit playing, 1)
+  expect lines_of(playing)[22] == " {lost_advice}"
+  for (action, words) in [
+    (Action.confirm, "That signal is lost, so there are no shutters to jam."),
+    (:next_signal, "Roost on five of the eight shutters that differ from the sketch, and send."),
+    (Action.previous_signal, lost_advice),
+    (:ask, "Raven: This signal is lost."),
+  ] {
+    playing.act(action)
+    expect lines_of(playing)[22] == " {words}"
+  }
+}
+
 test "the rules say which signals are worth spoiling" {
   var playing = started(0)
   playing.act(:next_signal)
