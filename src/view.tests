@@ -681,6 +681,27 @@ test "a day of your own has its heading, and advice that gives the par and the r
   expect figure_in(screen_of(playing), "Free crows") == par + 3
 }
 
+test "on any day, the day's advice is given for just the signals that aren't lost" (
+  day: days.DayIndex?,
+  jams: [[Perches; 3]; 2],
+) {
+  var playing = if day is some(index) { started(index) } else { started_own("No pie", "Pie tax") }
+  for tower, perches_by_signal in jams {
+    for perches in perches_by_signal {
+      roost(edit playing, jam_of(perches))
+      playing.act(:next_signal)
+    }
+
+    send_to(edit playing, tower + 1)
+    for _ in 0..playing.round.slots.size {
+      lines = lines_of(playing)
+      is_lost = lines[15].contains("This signal is lost.")
+      expect lines[22].trim() == if is_lost { lost_advice } else { playing.day().advice }
+      playing.act(:next_signal)
+    }
+  }
+}
+
 test "its reckoning has the par and the crows spent, and leads nowhere but to the same day" {
   var playing = started_own("Tax the poor", "Tax the rich")
   expect lines_of(playing)[6] == " The king said     T A X   T H E   P O O R"
