@@ -40,7 +40,8 @@ None.
 - The replay may use the slower ring, so long as it finds the same errors as the tower.
 - Crows on a signal that was put right fly home, and can roost again at the next tower. Crows that
   blot a signal or fool a tower are spent for the day.
-- No crow can roost on a signal that's already lost.
+- No crow can roost on a signal that's already lost. While one is selected, on any day, the advice
+  says to choose another or start again. A refusal or the raven's words take its place.
 - Damage to a signal that the crows agree with scores nothing, and loses the perfect bonus.
 - The reckoning gives the true number of spare crows, though only 20 of them can score.
 - A day can be played again until you go on from it, and counts once, at its best. Nothing is saved.

@@ -44,6 +44,9 @@ const help = """
   shutters, forging it scores {days.helped_points}. His other answers are free.
   """
 
+const lost_signal_advice =
+  "No crow can mend a lost signal. Choose another, or press r to start again."
+
 pub fn fits(columns: Size, rows: Size) -> Bool { columns >= width and rows >= height }
 
 // Draws the game in the middle of the screen.
@@ -105,7 +108,8 @@ fn draw_roosting(edit frame: Frame, playing: Game) {
   draw_free_crows(edit frame, playing.round.free_crows())
 
   if playing.notice.is_empty() {
-    frame.put(1, height - 2, playing.day().advice, art.sketch)
+    advice = if slot.signal is none { lost_signal_advice } else { playing.day().advice }
+    frame.put(1, height - 2, advice, art.sketch)
   } else {
     frame.put(1, height - 2, playing.notice, art.alarm)
   }
