@@ -82,6 +82,16 @@ test "a bad command line is refused" with scenarios {
   })
 }
 
+test "--day is refused with check" with scenarios {
+  scenarios.run(main, autostart: false, () => {
+    for arguments in ["--day 3 check", "--day 1 check", "check --day 3"] {
+      ran = run_command(arguments)
+      expect ran.exit_code == 2 and ran.stdout == ""
+      expect ran.stderr.contains("--day can't be used with check")
+    }
+  })
+}
+
 test "a day that can't be made is refused with the reason, even with no terminal" with scenarios {
   together = "--say and --want have to be given together"
   bad_nets =
