@@ -28,6 +28,19 @@ data Options {
     say is none or command is none, "--say, --want and --nets can't be used with check",
     hawk is none or command is none, "--hawk can't be used with check"
 
+// No option of the game's is taken with a command, which would ignore it.
+claim every options: Options {
+  options.command is none
+    or options == Options {
+      day: none,
+      say: none,
+      want: none,
+      nets: none,
+      hawk: none,
+      command: options.command,
+    }
+}
+
 type DayNumber = Int where 1 <= it <= days.count
 
 type Command =
