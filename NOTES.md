@@ -62,6 +62,7 @@ None.
 - A crow on a shutter that looks shut is drawn filled in, and one on a shutter that looks open isn't.
 - In a window that's smaller than 80 by 24, the game waits. q and Ctrl-C still quit.
 - The game exits with 0 after q, 130 after Ctrl-C, 1 if there's no terminal and 2 for a bad option.
+- `check` refuses each of the game's options with exit 2 and a reason, even `--day 1`.
 - `check --crows N` takes 0 to 24. Past four it only counts, since nothing is promised there. It
   then ends with two lines: the cases of up to four crows, in which the promise was kept, and the
   total of the other rows.

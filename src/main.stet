@@ -26,7 +26,8 @@ data Options {
     nets is none or say is not none, "--nets needs --say and --want",
     say is none or day is none, "--say, --want and --nets can't be used with --day",
     say is none or command is none, "--say, --want and --nets can't be used with check",
-    hawk is none or command is none, "--hawk can't be used with check"
+    hawk is none or command is none, "--hawk can't be used with check",
+    day is none or command is none, "--day can't be used with check"
 
 // No option of the game's is taken with a command, which would ignore it.
 claim every options: Options {
