@@ -48,6 +48,13 @@ fn main() {
     ("q", "The crows scored 73."),
   ])
 
+  // The day counts even if the player quits before its last replay is over.
+  play("{program}", [
+    ("", "3 crows or fewer"),
+    ("\rssjl l l l jh s", "Forged! The keeper reads \"FR\""),
+    ("q", "The crows scored 73."),
+  ])
+
   // The hawk leaves just the five crows that it takes, and comes again the next day.
   play("{program} --hawk 3", [
     ("", "3 crows or fewer"),
@@ -70,4 +77,12 @@ fn main() {
   ])
 
   if Clock.monotonic() - started > 10s { panic("starting and 30 questions took over 10 seconds") }
+
+  // One blot leaves 449 crows to spare, and only 20 of them score.
+  play("{program} --say {exec.any_argument(said)} --want {exec.any_argument(wanted)}", [
+    ("", "3 crows or fewer"),
+    ("\r l l l ss[", "No crow can mend a lost signal."),
+    ("ss", "Spare crows         449"),
+    ("q", "The crows scored 26."),
+  ])
 }
