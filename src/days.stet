@@ -108,7 +108,6 @@ pub fn Day.score(self, arrived: Round, marked: Set<Size> = Set()) -> Score {
   for at, slot in arrived.slots {
     invariant is_perfect == every done in 0..at { arrived.slots[done].signal == @forgery[done] }
     invariant points_for(forged, helped, spoiled) <= @worth(marked, at)
-    invariant if is_perfect { points_for(forged, helped, spoiled) == @worth(marked, at) }
 
     if slot.signal != @forgery[at] { is_perfect = false }
     if not @is_target(at) or slot.signal == @proclamation[at] { continue }

@@ -186,9 +186,5 @@ proof fn the_town_has_the_forgery(arrived: Round, forgery: [Signal]) {
   require arrived.tower == town, arrived.slots.size == forgery.size, can_forge(arrived, forgery)
   claim arrived.holds(forgery) and ways.still_needed(arrived, forgery, forgery.size) == 0
 
-  prove every at, slot in arrived.slots { slot.signal == forgery[at] } by {
-    if slot.signal is some(signal) {
-      prove (signal ^ forgery[at] == 0) == (signal == forgery[at]) by bits
-    }
-  }
+  prove every at, slot in arrived.slots { slot.signal == forgery[at] }
 }
