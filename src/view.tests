@@ -3,32 +3,12 @@ import ./own_day
 import ./planner
 import ./round
 import ./golay { Shutters }
-import ./screens
+import ./screens { Screen }
 
-fn screen_of(playing: Game) -> Frame {
-  var frame = Frame.new((80, 24))
+fn screen_of(playing: Game) -> Screen {
+  var frame = Frame.new(screens.size)
   draw(edit frame, playing)
-  frame
-}
-
-// The lines of the screen, without the spaces at their ends.
-fn lines_of(playing: Game) -> List<Text> {
-  screen_of(playing).text().lines().map(line => Text(line.trim_end()))
-}
-
-// The number at the end of the line that has this name in it.
-fn figure_in(frame: Frame, name: Str) -> Int? {
-  text = frame.text()
-  line = try text.lines().first_where(line => line.contains(name))
-  (try line.words().last()).to_int()
-}
-
-// How many of the ring's eleven lamps are lit, and what the twelfth shows.
-fn lamps_in(frame: Frame) -> (Int, Text) {
-  panel = frame.text().lines()[15..17].map(line => line.char_list()[55..].map(c => "{c}").join(""))
-  (ring, parity) = (panel[0], panel[1])
-  expect ring.count("●") + ring.count("·") == 11 and parity.starts_with("Parity check")
-  (ring.count("●"), parity.trim_prefix("Parity check").trim())
+  Screen(frame)
 }
 
 // Walks the cursor over the whole tower, and roosts on these shutters.
@@ -61,31 +41,28 @@ fn jam_of(perches: Perches) -> Shutters {
 test "the screen shows the jammed signal beside the sketch" (day: days.DayIndex, jam: Shutters) {
   var playing = started(day)
   roost(edit playing, jam)
-  frame = screen_of(playing)
-  (sender, sketch) = (screens.tower_at(frame, 1, 10), screens.tower_at(frame, 28, 10))
+  screen = screen_of(playing)
+  (sender, sketch) = (screen.left_tower(), screen.right_tower())
   (today, at) = (days.all[day], playing.selected)
   crows = playing.round.slots[at].crows
   expect sender.crows() == crows and sender.netted() == today.nets[0].shutters
   expect sender.shut() == golay.encode(today.proclamation[at]) ^ crows
   expect sketch.shut() == golay.encode(today.forgery[at]) and sketch.crows() == 0
-  expect figure_in(frame, "Unlike the sketch") == (sender.shut() ^ sketch.shut()).count_ones()
-  expect figure_in(frame, "Crows on this signal") == crows.count_ones()
+  expect screen.figure("Unlike the sketch") == (sender.shut() ^ sketch.shut()).count_ones()
+  expect screen.figure("Crows on this signal") == crows.count_ones()
 
   free = today.flock - crows.count_ones()
-  expect figure_in(frame, "Free crows") == free
-  expect frame.text().count(`\v/`) + frame.text().count(`/v\`) == today.flock
-}
-
-fn highlighted_in(playing: Game) -> Text {
-  screens.row_in_style(screen_of(playing), 8, style => style.reverse).trim_end()
+  expect screen.figure("Free crows") == free
+  expect screen.text.count(`\v/`) + screen.text.count(`/v\`) == today.flock
 }
 
 test "on day 2, the next signal is OO, and only it is highlighted" {
   var playing = started(1)
   playing.act(:next_signal)
-  expect screen_of(playing).text().contains("Signal 2 of 7")
-  expect lines_of(playing)[8] == " Palace has        S H O O   T H E   C R O W S"
-  expect highlighted_in(playing) == "                       O O"
+  expect screen_of(playing).text.contains("Signal 2 of 7")
+  expect screen_of(playing).row(screens.held_row)
+    == " Palace has        S H O O   T H E   C R O W S"
+  expect screen_of(playing).highlighted() == "                       O O"
 }
 
 test "the highlight follows the selected signal, and stays on it for the replay" {
@@ -97,8 +74,8 @@ test "the highlight follows the selected signal, and stays on it for the replay"
     roost(edit watching, 0b111111_000000_000000_000001)
     watching.act(:send)
     expect watching.scene is :watching(_)
-    expect highlighted_in(playing) == expected.trim_end()
-    expect highlighted_in(watching) == expected.trim_end()
+    expect screen_of(playing).highlighted() == expected.trim_end()
+    expect screen_of(watching).highlighted() == expected.trim_end()
     playing.act(:next_signal)
   }
 }
@@ -109,9 +86,13 @@ test "the signals that the crows want changed stand out, and the rest are dim" {
     (1, "F E E D", "          T H E   C R O W S"),
     (3, "                            W S", "B O W   T O   T H E   C R O"),
   )
-  frame = screen_of(started(day))
-  bright = screens.row_in_style(frame, 7, style => style.color is not :usual and not style.dim)
-  dim = screens.row_in_style(frame, 7, style => style.dim)
+  screen = screen_of(started(day))
+  bright = screens.row_in_style(
+    screen.frame,
+    screens.wanted_row,
+    style => style.color is not :usual and not style.dim,
+  )
+  dim = screens.row_in_style(screen.frame, screens.wanted_row, style => style.dim)
   expect bright.trim_end() == "                   {changed}"
   expect dim.trim_end() == " The crows want    {kept}"
 }
@@ -119,8 +100,9 @@ test "the signals that the crows want changed stand out, and the rest are dim" {
 test "a crow is filled in on a shutter that now looks shut, and not on one that looks open" {
   var playing = started(0)
   roost(edit playing, 0b100100_000000_000000_000000)
-  expect lines_of(playing)[12].starts_with(` ▶/v\◀   │   │\v/│███│   │`)
-  filled = screens.row_in_style(screen_of(playing), 12, style => style.reverse)
+  expect screen_of(playing).row(screens.top_shutter_row).starts_with(` ▶/v\◀   │   │\v/│███│   │`)
+  filled =
+    screens.row_in_style(screen_of(playing).frame, screens.top_shutter_row, style => style.reverse)
   expect filled.trim_end() == `  /v\`
 }
 
@@ -132,40 +114,39 @@ fn expect_marks_to_match(jam: Shutters) {
 
   // Nothing is corrected until the keeper is done.
   while playing.is_moving() {
-    frame = screen_of(playing)
-    reader = screens.tower_at(frame, 28, 10)
+    screen = screen_of(playing)
+    reader = screen.right_tower()
     expect reader.shut() == seen and reader.marked("^^^") | reader.marked("^?^") == 0
     expect reader.marked("═══").count_ones() == 11
-    expect reader.marked("???").count_ones()
-      == if frame.text().contains("Stubborn") { 2 } else { 0 }
-    expect figure_in(frame, "Checks that fail") == frame.text().count("●")
-    expect lamps_in(frame).1 == "?"
+    expect reader.marked("???").count_ones() == if screen.text.contains("Stubborn") { 2 } else { 0 }
+    expect screen.figure("Checks that fail") == screen.text.count("●")
+    expect screen.lamps().1 == "?"
     playing.tick()
   }
 
-  frame = screen_of(playing)
-  (sender, reader) = (screens.tower_at(frame, 1, 10), screens.tower_at(frame, 28, 10))
+  screen = screen_of(playing)
+  (sender, reader) = (screen.left_tower(), screen.right_tower())
   corrected = reader.marked("^^^") | reader.marked("^?^")
   expect sender.shut() == seen and sender.crows() == jam
   expect reader.shut() == seen ^ corrected and reader.crows() == 0
-  expect (figure_in(frame, "Corrected") else 0) == corrected.count_ones()
+  expect (screen.figure("Corrected") else 0) == corrected.count_ones()
   if jam.count_ones() <= 3 { expect corrected == jam }
 
-  lit = frame.text().count("●")
+  lit = screen.text.count("●")
   trial_flips = (reader.marked("???") | reader.marked("^?^")).count_ones()
-  expect figure_in(frame, "Checks that fail") == lit
+  expect screen.figure("Checks that fail") == lit
 
   at = playing.selected
   playing.act(:confirm)
   if playing.round.slots[at].signal is some(passed_on) {
     expect reader.shut() == golay.encode(passed_on)
-    expect frame.text().contains("Gallows Hill: \"{alphabet.spell(passed_on)}\"")
-    expect lamps_in(frame).0 == (reader.marked("^^^") & ~1).count_ones()
-    expect lamps_in(frame).1 == if corrected & 1 == 1 { "●" } else { "·" }
+    expect screen.text.contains("Gallows Hill: \"{alphabet.spell(passed_on)}\"")
+    expect screen.lamps().0 == (reader.marked("^^^") & ~1).count_ones()
+    expect screen.lamps().1 == if corrected & 1 == 1 { "●" } else { "·" }
     expect lit + trial_flips == corrected.count_ones()
   } else {
-    expect corrected == 0 and frame.text().contains("Gallows Hill: \"▒▒\"")
-    expect lamps_in(frame).1 == "●" and lit + trial_flips == 4
+    expect corrected == 0 and screen.text.contains("Gallows Hill: \"▒▒\"")
+    expect screen.lamps().1 == "●" and lit + trial_flips == 4
   }
 }
 
@@ -182,8 +163,8 @@ test "a stubborn jam is shown with its trap, its trial flip and its corrections"
   roost(edit playing, 0b100000_001000_000010_000000)
   playing.act(:send)
   playing.act(:confirm)
-  lines = lines_of(playing)
-  expect lines[6..20] == [
+  screen = screen_of(playing)
+  expect screen.rows(screens.said_row, screens.bottom_beam_row) == [
     " The king said     F L Y   T H E   R O Y A L   H A W K S",
     " The crows want    F R Y   T H E   R O Y A L   H A W K S",
     " Palace has        F L Y   T H E   R O Y A L   H A W K S",
@@ -200,11 +181,11 @@ test "a stubborn jam is shown with its trap, its trial flip and its corrections"
     ` └───┴───┴───┴───┴───┴───┘  └═══┴═══┴═══┴═══┴═══┴───┘  Corrected ^^^         3`,
   ]
 
-  expect lines[22] == ` Put right: the keeper reads "FL". Your crows fly home.`
+  expect screen.message() == ` Put right: the keeper reads "FL". Your crows fly home.`
 }
 
 // The screen once the keeper has finished with the first day's "FL".
-fn replay_of(jam: Shutters) -> Frame {
+fn replay_of(jam: Shutters) -> Screen {
   var playing = started(0)
   roost(edit playing, jam)
   playing.act(:send)
@@ -219,34 +200,34 @@ test "the twelve lamps account for the corrections" {
     (0b100000_000000_000000_000001, 1, (1, "●"), 2, "FL"),
     (0b111110_000000_000000_000000, 0, (3, "·"), 3, "&L"),
   )
-  frame = replay_of(u32(jam))
-  expect figure_in(frame, "Turns of the ring") == turns and lamps_in(frame) == lamps
-  expect figure_in(frame, "Checks that fail") == failed and figure_in(frame, "Corrected") == failed
-  expect frame.text().contains("keeper reads \"{letters}\"")
-  expect frame.text().contains("Fooled!") == (letters != "FL")
+  screen = replay_of(u32(jam))
+  expect screen.figure("Turns of the ring") == turns and screen.lamps() == lamps
+  expect screen.figure("Checks that fail") == failed and screen.figure("Corrected") == failed
+  expect screen.text.contains("keeper reads \"{letters}\"")
+  expect screen.text.contains("Fooled!") == (letters != "FL")
 }
 
 test "four crows fail the twelfth check, and nothing is corrected" {
   jam: Shutters = 0b111100_000000_000000_000000
   expect_marks_to_match(jam)
-  frame = replay_of(jam)
-  expect figure_in(frame, "Turns of the ring") == 15 and frame.text().contains("Trial flip")
-  expect lamps_in(frame) == (2, "●") and figure_in(frame, "Checks that fail") == 3
-  expect not frame.text().contains("^")
-  expect frame.text().lines()[22]
-    == " Unreadable! It would take four corrections, which is one too many."
+  screen = replay_of(jam)
+  expect screen.figure("Turns of the ring") == 15 and screen.text.contains("Trial flip")
+  expect screen.lamps() == (2, "●") and screen.figure("Checks that fail") == 3
+  expect not screen.text.contains("^")
+  expect screen.message() == " Unreadable! It would take four corrections, which is one too many."
 }
 
 test "a lost signal has no shutters, and is cried in the town as a blot" {
   var playing = started(0)
   roost(edit playing, 0b1111)
   for _ in 0..2 { playing.act(:send) }
-  expect lines_of(playing)[8] == " Gallows Hill has  ▒ ▒ Y   T H E   R O Y A L   H A W K S"
-  expect lines_of(playing)[15].starts_with("   This signal is lost.")
-  expect screens.tower_at(screen_of(playing), 1, 10).shut() == 0
+  expect screen_of(playing).row(screens.held_row)
+    == " Gallows Hill has  ▒ ▒ Y   T H E   R O Y A L   H A W K S"
+  expect screen_of(playing).row(screens.lost_signal_row).starts_with("   This signal is lost.")
+  expect screen_of(playing).left_tower().shut() == 0
 
   for _ in 0..2 { playing.act(:send) }
-  expect reckoning_of(playing) == [
+  expect screen_of(playing).reckoning() == [
     `Hear ye, hear ye! "▒▒Y THE ROYAL HAWKS"`,
     "The townsfolk scratch their heads.",
     "Signals forged        0",
@@ -262,7 +243,7 @@ test "a lost signal has its own advice, which gives way to a refusal or the rave
   var playing = started(0)
   roost(edit playing, 0b1111)
   send_to(edit playing, 1)
-  expect lines_of(playing)[22] == " {lost_advice}"
+  expect screen_of(playing).message() == " {lost_advice}"
   for (action, words) in [
     (Action.confirm, "That signal is lost, so there are no shutters to jam."),
     (:next_signal, "Roost on five of the eight shutters that differ from the sketch, and send."),
@@ -270,7 +251,7 @@ test "a lost signal has its own advice, which gives way to a refusal or the rave
     (:ask, "Raven: This signal is lost."),
   ] {
     playing.act(action)
-    expect lines_of(playing)[22] == " {words}"
+    expect screen_of(playing).message() == " {words}"
   }
 }
 
@@ -282,13 +263,9 @@ test "the rules say which signals are worth spoiling" {
   expect playing.round.text().starts_with("FL▒▒") and playing.points() == 0
 
   playing.act(:help)
-  rules = screen_of(playing).text().words().list().join(" ")
+  rules = screen_of(playing).prose()
   expect rules.contains("Spoiling one that the crows want changed scores 6")
   expect rules.contains("spoiling any other scores nothing")
-}
-
-fn reckoning_of(playing: Game) -> List<Text> {
-  lines_of(playing)[10..23].filter(line => not line.is_empty()).map(line => Text(line.trim()))
 }
 
 test "after up to three crows on each signal, the town hears the king's words" {
@@ -309,10 +286,10 @@ test "after up to three crows on each signal, the town hears the king's words" {
     while playing.round.tower < tower { playing.act(:send) }
   }
 
-  reckoning = reckoning_of(playing)
+  reckoning = screen_of(playing).reckoning()
   expect reckoning[0] == "Hear ye, hear ye! \"{words}\""
   expect reckoning[1] == "It arrived letter for letter. The king is pleased."
-  expect figure_in(screen_of(playing), "Spare crows") == playing.day().flock
+  expect screen_of(playing).figure("Spare crows") == playing.day().flock
   expect playing.points() == 0
 }
 
@@ -361,15 +338,15 @@ test "every rank can be earned" {
     playing.act(:confirm)
   }
 
-  finale = screen_of(playing).text()
+  finale = screen_of(playing).text
   expect finale.contains("You scored {points}.") and finale.contains("The flock names you {title}.")
 }
 
 test "a perfect forgery is cried in the town, and earns its bonus" {
   var playing = started(1)
   follow(edit playing, planner.forgery_plans(days.all[1]))
-  expect lines_of(playing)[0].ends_with("Day 2 of 5   Score 91")
-  expect reckoning_of(playing) == [
+  expect screen_of(playing).heading().ends_with("Day 2 of 5   Score 91")
+  expect screen_of(playing).reckoning() == [
     `Hear ye, hear ye! "FEED THE CROWS"`,
     "The square is ankle-deep in breadcrumbs.",
     "Signals forged        2",
@@ -386,19 +363,17 @@ fn shutters_at(places: [(Int, Int)]) -> Shutters {
   shutters
 }
 
-fn marks_on(playing: Game) -> Shutters {
-  screens.tower_at(screen_of(playing), 1, 10).ravens_marks()
-}
+fn marks_on(playing: Game) -> Shutters { screen_of(playing).left_tower().ravens_marks() }
 
 // Asks about a signal, and returns what the raven says.
 fn ask_about(edit playing: Game, at: Size) -> Text {
   while playing.selected != at { playing.act(:next_signal) }
   playing.act(:ask)
-  lines_of(playing)[22].trim_prefix(" Raven: ")
+  screen_of(playing).message().trim_prefix(" Raven: ")
 }
 
 fn roost_on_marks(edit playing: Game) {
-  sender = screens.tower_at(screen_of(playing), 1, 10)
+  sender = screen_of(playing).left_tower()
   roost(edit playing, sender.ravens_marks() ^ sender.crows())
 }
 
@@ -415,8 +390,8 @@ test "the raven's marks keep the crows that they can, move none, and stay" {
   marks = marks_on(playing)
   others = shutters_at([(2, 3), (2, 4), (2, 5), (3, 1), (3, 2), (3, 4)])
   expect marks.count_ones() == 5 and marks & ~others == shutters_at([(2, 2), (4, 3)])
-  expect figure_in(screen_of(playing), "Raven's marks") == 5
-  expect screens.tower_at(screen_of(playing), 1, 10).crows() == crows
+  expect screen_of(playing).figure("Raven's marks") == 5
+  expect screen_of(playing).left_tower().crows() == crows
 
   playing.act(:next_signal)
   expect marks_on(playing) == 0
@@ -436,9 +411,9 @@ test "marks change when he's asked again, and go at a sending or a restart" {
   expect marks_on(playing).count_ones() == 5 and marks_on(playing) & unmarked == unmarked
 
   playing.act(each(Action.send, :restart))
-  expect not screen_of(playing).text().contains("▲")
+  expect not screen_of(playing).text.contains("▲")
   send_to(edit playing, 1)
-  expect not screen_of(playing).text().contains("▲")
+  expect not screen_of(playing).text.contains("▲")
 }
 
 test "on day 3, he says to wait for one signal, marks the next and has nothing to do on the third" {
@@ -506,7 +481,7 @@ test "he counts just the crows that are off his marks, and doing as he says lose
   words = ask_about(edit playing, at)
   if words.starts_with("It can't be forged now") { return }
 
-  sender = screens.tower_at(screen_of(playing), 1, 10)
+  sender = screen_of(playing).left_tower()
   strays = (sender.crows() & ~sender.ravens_marks()).count_ones()
   expect called_back(words) == if strays > 0 { strays } else { none }
   expect words.ends_with(if sender.ravens_marks() == 0 { " wait." } else { " in all." })
@@ -543,7 +518,7 @@ test "he counts crows that are roosting elsewhere, but not those that are spent"
   playing.act(:next_signal)
   roost(edit playing, 0b1111)
   _ = ask_about(edit playing, 0)
-  expect marks_on(playing).count_ones() == 5 and figure_in(screen_of(playing), "Free crows") == 4
+  expect marks_on(playing).count_ones() == 5 and screen_of(playing).figure("Free crows") == 4
 
   send_to(edit playing, 1)
   expect playing.selected == 0 and marks_on(playing) == 0
@@ -582,12 +557,12 @@ test "a signal that he has marked scores 10, however often he's asked, until the
   marks = marks_on(playing)
   roost_on_marks(edit playing)
   send_to(edit playing, round.town)
-  expect playing.points() == 63 and figure_in(screen_of(playing), "Points") == 63
+  expect playing.points() == 63 and screen_of(playing).figure("Points") == 63
 
   playing.act(:restart)
   roost(edit playing, marks)
   send_to(edit playing, round.town)
-  expect playing.points() == 73 and figure_in(screen_of(playing), "Points") == 73
+  expect playing.points() == 73 and screen_of(playing).figure("Points") == 73
 }
 
 test "the charge follows a signal to a later tower, but not into the next day" {
@@ -621,16 +596,17 @@ test "all through the last replay, the day counts as at its reckoning, but the h
   playing.act(:send)
   var skipped = copy playing
   skipped.act(:send)
-  total = 10 + (figure_in(screen_of(skipped), "Points") else panic("there's no reckoning"))
+  total = 10 + (screen_of(skipped).figure("Points") else panic("there's no reckoning"))
   while playing.scene is :watching(_) {
-    expect lines_of(playing)[0].ends_with("Score 10") and playing.points() == total
+    expect screen_of(playing).heading().ends_with("Score 10") and playing.points() == total
     var restarted = copy playing
     restarted.act(:restart)
-    expect lines_of(restarted)[0].ends_with("Score {total}")
+    expect screen_of(restarted).heading().ends_with("Score {total}")
     playing.act(:confirm)
   }
 
-  expect lines_of(playing)[0].ends_with("Score {total}") and lines_of(playing) == lines_of(skipped)
+  expect screen_of(playing).heading().ends_with("Score {total}")
+    and screen_of(playing).text == screen_of(skipped).text
 }
 
 test "a marked signal that's only spoiled still scores 6" {
@@ -654,10 +630,10 @@ test "following him on day 5 is charged once for each signal, though one takes t
 }
 
 test "the rules and the line of keys mention the raven" {
-  rules = screen_of(Game.new(0)).text().words().list().join(" ")
+  rules = screen_of(Game.new(0)).prose()
   expect rules.contains("Press a to ask the old raven about a signal.")
   expect rules.contains("forging it scores 10. His other answers are free. enter play")
-  expect lines_of(started(0))[23]
+  expect screen_of(started(0)).keys()
     == " arrows  space crow  tab/[/] signal  a raven  s send  r restart  ? help  q quit"
 }
 
@@ -675,10 +651,11 @@ test "a day of your own has its heading, and advice that gives the par and the r
     ("No pie", "No pie tax", "left,left,left", 5, 15),
   )
   playing = started_own(say, want, nets)
-  lines = lines_of(playing)
-  expect lines[0].ends_with("   Your own day   Score 0") and lines[11].ends_with(" of {signals}")
-  expect lines[22] == " Par is {par} crows. Press a to ask the old raven about a signal."
-  expect figure_in(screen_of(playing), "Free crows") == par + 3
+  screen = screen_of(playing)
+  expect screen.heading().ends_with("   Your own day   Score 0")
+    and screen.row(screens.signal_number_row).ends_with(" of {signals}")
+  expect screen.message() == " Par is {par} crows. Press a to ask the old raven about a signal."
+  expect screen_of(playing).figure("Free crows") == par + 3
 }
 
 test "on any day, the day's advice is given for just the signals that aren't lost" (
@@ -694,9 +671,9 @@ test "on any day, the day's advice is given for just the signals that aren't los
 
     send_to(edit playing, tower + 1)
     for _ in 0..playing.round.slots.size {
-      lines = lines_of(playing)
-      is_lost = lines[15].contains("This signal is lost.")
-      expect lines[22].trim() == if is_lost { lost_advice } else { playing.day().advice }
+      screen = screen_of(playing)
+      is_lost = screen.row(screens.lost_signal_row).contains("This signal is lost.")
+      expect screen.message().trim() == if is_lost { lost_advice } else { playing.day().advice }
       playing.act(:next_signal)
     }
   }
@@ -704,11 +681,11 @@ test "on any day, the day's advice is given for just the signals that aren't los
 
 test "its reckoning has the par and the crows spent, and leads nowhere but to the same day" {
   var playing = started_own("Tax the poor", "Tax the rich")
-  expect lines_of(playing)[6] == " The king said     T A X   T H E   P O O R"
+  expect screen_of(playing).row(screens.said_row) == " The king said     T A X   T H E   P O O R"
   plans = planner.forgery_plans(playing.day())
   expect plans.map(plan => planner.cost(plan)) == [0, 0, 0, 0, 5, 9]
   follow(edit playing, plans)
-  expect reckoning_of(playing) == [
+  expect screen_of(playing).reckoning() == [
     `Hear ye, hear ye! "TAX THE RICH"`,
     "The town believes every word.",
     "Signals forged        2",
@@ -719,22 +696,22 @@ test "its reckoning has the par and the crows spent, and leads nowhere but to th
     "Points, with bonus   93",
   ]
 
-  expect lines_of(playing)[23] == " r play this day again  q quit"
+  expect screen_of(playing).keys() == " r play this day again  q quit"
   before = copy playing
   playing.act(:confirm)
   expect playing == before
 
   playing.act(:restart)
-  expect figure_in(screen_of(playing), "Free crows") == 17
+  expect screen_of(playing).figure("Free crows") == 17
   follow_the_raven(edit playing)
-  expect figure_in(screen_of(playing), "Points") == 73
-  expect lines_of(playing)[0].ends_with("Your own day   Score 93")
+  expect screen_of(playing).figure("Points") == 73
+  expect screen_of(playing).heading().ends_with("Your own day   Score 93")
 }
 
 test "crows that fly home aren't spent, and the spaces that filled out a text aren't cried" {
   var playing = started_own("No pie", "No pie tax")
   follow(edit playing, [[each(0, 0b111), 0, 0]])
-  expect reckoning_of(playing) == [
+  expect screen_of(playing).reckoning() == [
     `Hear ye, hear ye! "NO PIE"`,
     "It arrived letter for letter. The king is pleased.",
     "Signals forged        0",
@@ -754,23 +731,24 @@ test "he can mend a signal that the crows agree with, which earns nothing but sa
   roost(edit playing, 0b11111)
   send_to(edit playing, 1)
   follow_the_raven(edit playing)
-  expect figure_in(screen_of(playing), "Crows spent") == 24 and playing.points() == 2 * 10 + 50
+  expect screen_of(playing).figure("Crows spent") == 24 and playing.points() == 2 * 10 + 50
 }
 
 fn longest_day() -> Game { started_own("A".repeat(60), "_".repeat(60)) }
 
 test "a flock of 453 stays clear of the advice and the keys" {
   playing = longest_day()
-  lines = lines_of(playing)
-  expect figure_in(screen_of(playing), "Free crows") == 453
-  expect screen_of(playing).text().count(`\v/`) == 24 and lines[21].ends_with("  and 429 more")
-  expect lines[22] == " Par is 450 crows. Press a to ask the old raven about a signal."
-  expect lines[23] == lines_of(started(0))[23]
+  screen = screen_of(playing)
+  expect screen_of(playing).figure("Free crows") == 453
+  expect screen_of(playing).text.count(`\v/`) == 24
+    and screen.row(screens.last_bird_row).ends_with("  and 429 more")
+  expect screen.message() == " Par is 450 crows. Press a to ask the old raven about a signal."
+  expect screen.keys() == screen_of(started(0)).keys()
 }
 
 test "free crows are all drawn while they fit" {
   (free, drawn, rest) = each((0, 0, none), (30, 30, none), (31, 24, some("and 7 more")))
-  var frame = Frame.new((80, 24))
+  var frame = Frame.new(screens.size)
   draw_free_crows(edit frame, free)
   text = frame.text()
   expect text.count(`\v/`) == drawn
@@ -780,14 +758,14 @@ test "free crows are all drawn while they fit" {
 test "[ goes to the last of 30 signals, which is then in view in all three rows" {
   var playing = longest_day()
   playing.act(:previous_signal)
-  expect lines_of(playing)[11].ends_with("Signal 30 of 30")
-  expect lines_of(playing)[6..9] == [
+  expect screen_of(playing).row(screens.signal_number_row).ends_with("Signal 30 of 30")
+  expect screen_of(playing).strip() == [
     " The king said     «{" A".repeat(28)}",
     " The crows want    «{" _".repeat(28)}",
     " Palace has        «{" A".repeat(28)}",
   ]
 
-  expect highlighted_in(playing) == "{" ".repeat(73)}A A"
+  expect screen_of(playing).highlighted() == "{" ".repeat(73)}A A"
 }
 
 test "rows of any length slide together, and show the selected signal and where there's more" {
@@ -797,8 +775,8 @@ test "rows of any length slide together, and show the selected signal and where 
   var playing = started_own(said, wanted)
   for at in 0..said.size / 2 {
     roost(edit playing, 1)
-    lines = lines_of(playing)
-    rows = lines[6..9].map(line => line[18..].words().list().join(""))
+    screen = screen_of(playing)
+    rows = screen.strip().map(line => line[18..].words().list().join(""))
     letters = rows[0].trim_prefix("«").trim_suffix("»")
     from = said.find_bytes(letters) else panic("those aren't the king's words")
     to = from + letters.size
@@ -806,9 +784,9 @@ test "rows of any length slide together, and show the selected signal and where 
     expect rows == [said, wanted[..], said].map(text => "{before}{text[from..to]}{after}")
     expect from <= 2 * at < to and letters.size == if said.size <= 30 { said.size } else { 28 }
 
-    highlight = highlighted_in(playing)
+    highlight = screen_of(playing).highlighted()
     expect highlight.trim() == "{Char(said[2 * at])} {Char(said[2 * at + 1])}"
-    expect lines[9] == "{" ".repeat(highlight.size - 3)}1v"
+    expect screen.row(screens.crow_count_row) == "{" ".repeat(highlight.size - 3)}1v"
     roost(edit playing, 1)
     playing.act(:next_signal)
   }
@@ -827,34 +805,34 @@ test "following the raven through the longest day scores 353, and the whole cry 
     send_to(edit playing, tower + 1)
   }
 
-  expect lines_of(playing)[11] == "Hear ye, hear ye! \"{"_".repeat(60)}\""
-  expect figure_in(screen_of(playing), "Crows spent") == 450 and playing.points() == 353
+  expect screen_of(playing).row(screens.cry_row) == "Hear ye, hear ye! \"{"_".repeat(60)}\""
+  expect screen_of(playing).figure("Crows spent") == 450 and playing.points() == 353
 }
 
 test "spare crows add 20 points at most, though the reckoning counts them all" {
   for (start, spare) in [(longest_day(), 449), (started(2), 20)] {
     var playing = copy start
     follow(edit playing, [[0b100000_100000_100000_100000, 0, 0]])
-    expect figure_in(screen_of(playing), "Spare crows") == spare
-    expect figure_in(screen_of(playing), "Points") == 26 and playing.points() == 26
+    expect screen_of(playing).figure("Spare crows") == spare
+    expect screen_of(playing).figure("Points") == 26 and playing.points() == 26
   }
 
-  expect screen_of(Game.new(0)).text().contains("spare crow adds 1, up to 20 in all,")
+  expect screen_of(Game.new(0)).text.contains("spare crow adds 1, up to 20 in all,")
 }
 
 // The free crows, and the number that the heading says were scared off, if it says any.
 fn free_and_scared(playing: Game) -> (Int?, Int?) {
-  heading = lines_of(playing)[0]
+  heading = screen_of(playing).heading()
   (_, rest) = heading.cut_text("Scared off ")
-  (figure_in(screen_of(playing), "Free crows"), rest?.words().first()?.to_int())
+  (screen_of(playing).figure("Free crows"), rest?.words().first()?.to_int())
 }
 
 test "a hawk of 3 leaves day 1 just the five crows that forge it" {
   var playing = started(0, hawk: 3)
   expect free_and_scared(playing) == (5, 3)
   follow(edit playing, planner.forgery_plans(playing.day()))
-  expect figure_in(screen_of(playing), "Spare crows") == 0
-  expect lines_of(playing)[0]
+  expect screen_of(playing).figure("Spare crows") == 0
+  expect screen_of(playing).heading()
     == " CROWS ON THE SHUTTER TELEGRAPH            Day 1 of 5   Scared off 3   Score 70"
 }
 
@@ -863,8 +841,8 @@ test "a crow that's scared off can't roost, and a restart scares off no more" {
   expect free_and_scared(playing) == (6, 2)
   roost(edit playing, 0b111111)
   playing.act(:confirm)
-  expect lines_of(playing)[22].contains("All your crows are taken.")
-  expect screens.tower_at(screen_of(playing), 1, 10).crows() == 0b111111
+  expect screen_of(playing).message().contains("All your crows are taken.")
+  expect screen_of(playing).left_tower().crows() == 0b111111
   for _ in 0..2 {
     playing.act(:restart)
     expect free_and_scared(playing) == (6, 2)
@@ -874,21 +852,21 @@ test "a crow that's scared off can't roost, and a restart scares off no more" {
 test "the hawk starts afresh on the next day's flock" {
   var playing = started(0, hawk: 1)
   follow(edit playing, planner.forgery_plans(playing.day()))
-  expect figure_in(screen_of(playing), "Spare crows") == 2 and playing.points() == 72
+  expect screen_of(playing).figure("Spare crows") == 2 and playing.points() == 72
 
   playing.act(:confirm)
   expect free_and_scared(playing) == (14, 1)
   follow(edit playing, planner.forgery_plans(playing.day()))
-  expect figure_in(screen_of(playing), "Points") == 90 and playing.points() == 162
+  expect screen_of(playing).figure("Points") == 90 and playing.points() == 162
 }
 
 test "on a day of your own, the hawk leaves par alone, and his crows aren't spent or spare" {
   (nets, par) = each(("bare,bare,bare", 14), ("right,right,right", 20))
   var playing = started_own("Tax the poor", "Tax the rich", nets, hawk: 2)
-  expect lines_of(playing)[22].starts_with(" Par is {par} crows.")
+  expect screen_of(playing).message().starts_with(" Par is {par} crows.")
   expect free_and_scared(playing) == (par + 1, 2)
   follow(edit playing, planner.forgery_plans(playing.day()))
-  expect reckoning_of(playing)[4..] == [
+  expect screen_of(playing).reckoning()[4..] == [
     "Par                  {par}",
     "Crows spent          {par}",
     "Spare crows           1",
@@ -916,7 +894,7 @@ test "the hawk stops at par, so following the raven still forges all five days" 
     expect free_and_scared(playing) == (usual - scared, if scared > 0 { scared } else { none })
     follow_the_raven(edit playing)
     expect playing.score().is_perfect
-    expect figure_in(screen_of(playing), "Spare crows") == over_par - scared
+    expect screen_of(playing).figure("Spare crows") == over_par - scared
     playing.act(:confirm)
   }
 }
@@ -925,13 +903,13 @@ test "he stops at par on the longest day too, whose heading still fits" {
   var playing = started_own("A".repeat(60), "_".repeat(60), hawk: 5)
   expect free_and_scared(playing) == (450, 3)
   follow_the_raven(edit playing)
-  expect playing.score().is_perfect and figure_in(screen_of(playing), "Crows spent") == 450
-  expect lines_of(playing)[0]
+  expect playing.score().is_perfect and screen_of(playing).figure("Crows spent") == 450
+  expect screen_of(playing).heading()
     == " CROWS ON THE SHUTTER TELEGRAPH         Your own day   Scared off 3   Score 350"
 }
 
 test "the heading says nothing of a hawk who has scared none off" {
   (day, hawk) = each((0, 0), (2, 5))
-  expect lines_of(started(day, hawk))[0]
+  expect screen_of(started(day, hawk)).heading()
     == " CROWS ON THE SHUTTER TELEGRAPH{" ".repeat(28)}Day {day + 1} of 5   Score 0"
 }
