@@ -1,5 +1,6 @@
 // These tests type at the game, and read its screen.
 import ./days
+import ./player { screen_of }
 
 fn Game.screen_after(edit self, keys: Str, size: (Int, Int) = (80, 24)) -> Text {
   var session = ui.Session.new(size)
@@ -130,9 +131,7 @@ test "whatever the player does, there's a screen to show" (
   var playing = Game.new(day)
   for action in actions {
     playing.act(action)
-    var frame = tui.Frame.new((80, 24))
-    view.draw(edit frame, playing)
-    expect frame.text().contains("q quit")
+    expect screen_of(playing).text.contains("q quit")
   }
 }
 
@@ -145,8 +144,7 @@ test "the keeper works a turn at a time, and then says what became of the signal
   var playing = Game.new(0), session = ui.Session.new((80, 24)), screens = List<Text>()
   session.send_keys("\r{keys}s")
   for _ in 0..50 {
-    frame = session.render((edit provider) => with ui.View = edit provider { show(edit playing) })
-    screens.push(frame.text())
+    screens.push(playing.screen_in(edit session))
     session.advance(turn_time)
   }
 

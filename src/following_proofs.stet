@@ -3,7 +3,12 @@
 part of raven
 
 // Asks about every signal at every tower, and roosts on the shutters that he marks.
-pub fn follow(proclamation: [Signal], forgery: [Signal], flock: Size, nets: [Net; town]) -> Round {
+pub fn play_as_told(
+  proclamation: [Signal],
+  forgery: [Signal],
+  flock: Size,
+  nets: [Net; town],
+) -> Round {
   require proclamation.size == forgery.size
   claim if ways.par(proclamation, forgery, nets) is some(par) and par <= flock {
     succeeds and result.has_arrived() and result.holds(forgery) and flock - result.flock == par

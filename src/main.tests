@@ -4,6 +4,61 @@ import server/scenarios { CommandResult, HostProcess, becomes_true, run_command,
 import ./golay { Shutters }
 import ./planner
 
+// This is long enough for the keeper to finish with any signal.
+const replay_time = 20s
+
+fn screen_of(app: HostProcess) -> Text {
+  var pane = tui.Pane.new(80, 24, 0)
+  _ = pane.push(app.terminal_output().bytes)
+  pane.frame(0).text()
+}
+
+// Types the keys, and waits for the screen to show `expected`.
+fn press(app: HostProcess, keys: Str, expected: Str, time_limit: Duration = 1s) {
+  app.type_text(keys)
+  expect becomes_true(time_limit, () => screen_of(app).contains(expected))
+}
+
+// Presses q, and returns the score that's printed.
+fn score_on_quitting(app: HostProcess) -> Int? {
+  app.type_text("q")
+  expect app.wait_for_exit(1s) == 0
+  screen = screen_of(app)
+  screen.trim().strip_prefix("The crows scored ")?.strip_suffix(".")?.to_int()
+}
+
+// What's shown once the rules are put away.
+fn first_screen(arguments: Str) -> Text {
+  app = start_command(arguments, has_terminal: true)
+  press(app, "\r", "? help  q quit")
+  screen = screen_of(app)
+  app.type_text("q")
+  expect app.wait_for_exit(1s) == 0
+  screen
+}
+
+// Walks the cursor over the whole tower and back to the top left, and roosts on these shutters.
+fn keys_to_roost(jam: Shutters) -> Text {
+  var keys = ""
+  for shutter in 0..24 {
+    if jam & (0x80_0000 >> shutter) != 0 { keys += " " }
+    keys += if shutter % 6 == 5 { "lj" } else { "l" }
+  }
+
+  keys
+}
+
+fn keys_to_forge(day: days.Day, at: Size) -> Text {
+  jam = planner.jam_between(day.proclamation[at], day.forgery[at], :bare)
+  keys_to_roost(jam else panic("there's no net"))
+}
+
+// Stands in for towers that keep their promise, but for one case with this many crows.
+fn tally_with_a_slip(crows: survey.Crows, slips_at: survey.Crows) -> survey.Tally {
+  kept = if crows <= 3 { survey.Tally { right: 9 } } else { survey.Tally { unreadable: 9 } }
+  survey.Tally { ..kept, fooled: if crows == slips_at { 1 } else { 0 } }
+}
+
 test "check prints a row for each number of crows" with scenarios {
   scenarios.run(main, autostart: false, () => {
     stdout = """
@@ -15,12 +70,6 @@ test "check prints a row for each number of crows" with scenarios {
       """
     expect run_command("check --crows 1") == CommandResult { stdout }
   })
-}
-
-// Stands in for towers that keep their promise, but for one case with this many crows.
-fn tally_with_a_slip(crows: survey.Crows, slips_at: survey.Crows) -> survey.Tally {
-  kept = if crows <= 3 { survey.Tally { right: 9 } } else { survey.Tally { unreadable: 9 } }
-  survey.Tally { ..kept, fooled: if crows == slips_at { 1 } else { 0 } }
 }
 
 test "check stops at the row that breaks a promise, and exits with 1" with scenarios {
@@ -128,50 +177,14 @@ test "a control character in a text is shown, and not sent to the terminal" with
   })
 }
 
-fn screen_of(app: HostProcess) -> Text {
-  var pane = tui.Pane.new(80, 24, 0)
-  _ = pane.push(app.terminal_output().bytes)
-  pane.frame(0).text()
-}
-
 test "the game starts on the day that's asked for, and ends at q or Ctrl-C" with scenarios {
   (key, exit_code) = each(("q", 0), ("\x03", 130))
   scenarios.run(main, autostart: false, () => {
     app = start_command("--day 3", has_terminal: true)
-    app.type_text("\r")
-    expect becomes_true(1s, () => screen_of(app).contains("Day 3 of 5"))
+    press(app, "\r", "Day 3 of 5")
     app.type_text(key)
     expect app.wait_for_exit(1s) == exit_code
   })
-}
-
-// Walks the cursor over the whole tower and back to the top left, and roosts on these shutters.
-fn keys_to_roost(jam: Shutters) -> Text {
-  var keys = ""
-  for shutter in 0..24 {
-    if jam & (0x80_0000 >> shutter) != 0 { keys += " " }
-    keys += if shutter % 6 == 5 { "lj" } else { "l" }
-  }
-
-  keys
-}
-
-fn keys_to_forge(day: days.Day, at: Size) -> Text {
-  jam = planner.jam_between(day.proclamation[at], day.forgery[at], :bare)
-  keys_to_roost(jam else panic("there's no net"))
-}
-
-fn press(app: HostProcess, keys: Str, expected: Str) {
-  app.type_text(keys)
-  expect becomes_true(20s, () => screen_of(app).contains(expected))
-}
-
-// Presses q, and returns the score that's printed.
-fn score_on_quitting(app: HostProcess) -> Int? {
-  app.type_text("q")
-  expect app.wait_for_exit(1s) == 0
-  screen = screen_of(app)
-  screen.trim().strip_prefix("The crows scored ")?.strip_suffix(".")?.to_int()
 }
 
 test "quitting counts a day that has left Rook's Tor, and no other" with scenarios {
@@ -179,7 +192,7 @@ test "quitting counts a day that has left Rook's Tor, and no other" with scenari
   shows_rules = each(false, true)
   scenarios.run(main, autostart: false, () => {
     app = start_command("", has_terminal: true)
-    press(app, "\r{sendings}{keys_to_forge(days.all[0], 0)}s", "Forged!")
+    press(app, "\r{sendings}{keys_to_forge(days.all[0], 0)}s", "Forged!", replay_time)
     expect screen_of(app).contains("Score 0")
     if shows_rules { press(app, "?", "3 crows or fewer") }
     expect score_on_quitting(app) == score
@@ -190,7 +203,7 @@ test "restarting counts a day that has left Rook's Tor, and no other" with scena
   (sendings, score) = each(("ss", 73), ("s", 0), ("", 0))
   scenarios.run(main, autostart: false, () => {
     app = start_command("", has_terminal: true)
-    press(app, "\r{sendings}{keys_to_forge(days.all[0], 0)}s", "Forged!")
+    press(app, "\r{sendings}{keys_to_forge(days.all[0], 0)}s", "Forged!", replay_time)
     press(app, "r", "Free crows            8")
     expect screen_of(app).contains("Day 1 of 5   Score {score}")
     expect score_on_quitting(app) == score
@@ -219,8 +232,7 @@ test "a day of your own starts with its texts and nets" with scenarios {
   )
   scenarios.run(main, autostart: false, () => {
     app = start_command(arguments, has_terminal: true)
-    app.type_text("\r")
-    expect becomes_true(1s, () => screen_of(app).contains("Your own day"))
+    press(app, "\r", "Your own day")
     expect screen_of(app).contains("The king said     {said}\n")
     expect screen_of(app).contains("Par is {par} crows.")
     app.type_text("q")
@@ -253,17 +265,6 @@ test "--help mentions the hawk" with scenarios {
   scenarios.run(main, autostart: false, () => {
     expect run_command("--help").stdout.contains("--hawk N")
   })
-}
-
-// What's shown once the rules are put away.
-fn first_screen(arguments: Str) -> Text {
-  app = start_command(arguments, has_terminal: true)
-  app.type_text("\r")
-  expect becomes_true(1s, () => screen_of(app).contains("? help  q quit"))
-  screen = screen_of(app)
-  app.type_text("q")
-  expect app.wait_for_exit(1s) == 0
-  screen
 }
 
 test "the hawk comes alone, with --day, or on a day of your own" with scenarios {

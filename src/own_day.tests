@@ -1,4 +1,4 @@
-const no_nets: [Net; town] = [:bare, :bare, :bare]
+import ./round { no_nets }
 
 fn texts_of(own: Day) -> List<Text> {
   [own.proclamation, own.forgery].map(signals => signals.map(s => alphabet.spell(s)).join(""))

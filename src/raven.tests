@@ -1,9 +1,9 @@
 import ./days { Day }
 import ./planner
-import ./round { Slot, town }
+import ./round { Sender, no_nets }
 
 fn played_by_the_raven(day: Day) -> Round {
-  follow(day.proclamation, day.forgery, day.flock, day.nets)
+  play_as_told(day.proclamation, day.forgery, day.flock, day.nets)
 }
 
 test "following the raven forges each of the five days for par" {
@@ -64,7 +64,6 @@ fn most_kept(playing: Round, signal: Signal, wanted: Signal, in_all: Int) -> Int
   kept.max()
 }
 
-type Sender = Int where 0 <= it < town
 type SmallFlock = Int where 0 <= it <= 24
 
 test "he answers as a plain search does" (
@@ -113,13 +112,13 @@ test "marks that have been filled are given again" (
 }
 
 test "a lost signal comes before any other answer" {
-  var playing = round_at(0, 7, 4, [:bare; town], 0b1111)
+  var playing = round_at(0, 7, 4, no_nets, 0b1111)
   playing.send()
   expect ask(playing, 0, each(7, 8)) is :lost
 }
 
 test "crows that are roosting count as part of the flock" {
-  playing = round_at(0, 0, 5, [:bare; town], 0b11111 << 19)
+  playing = round_at(0, 0, 5, no_nets, 0b11111 << 19)
   expect playing.free_crows() == 0 and ask(playing, 0, 1) is :roost(_, 5, _)
-  expect ask(round_at(0, 0, 4, [:bare; town], 0), 0, 1) == :too_few_crows(5, 4)
+  expect ask(round_at(0, 0, 4, no_nets, 0), 0, 1) == :too_few_crows(5, 4)
 }

@@ -1,4 +1,7 @@
-const no_nets: [Net; town] = [:bare, :bare, :bare]
+pub const no_nets: [Net; town] = [:bare, :bare, :bare]
+
+// Any tower but the town.
+pub type Sender = Int where 0 <= it < town
 
 fn round_of(text: Str, flock: Size, nets: [Net; town] = no_nets) -> Round {
   Round.new(alphabet.to_signals(text), flock, nets)

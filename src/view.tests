@@ -1,42 +1,13 @@
 import ./game { Action }
 import ./own_day
 import ./planner
-import ./round
+import ./player {
+  Perches, ask_about, follow_the_raven, forge, jam_of, longest_day, marks_on, past_the_rules,
+  play_plans, roost, roost_on_marks, screen_of, select, send_to, shutters_at, started, started_own,
+}
+import ./round { Sender, no_nets }
 import ./golay { Shutters }
 import ./screens { Screen }
-
-fn screen_of(playing: Game) -> Screen {
-  var frame = Frame.new(screens.size)
-  draw(edit frame, playing)
-  Screen(frame)
-}
-
-// Walks the cursor over the whole tower, and roosts on these shutters.
-fn roost(edit playing: Game, jam: Shutters) {
-  for _ in 0..4 {
-    for _ in 0..6 {
-      if jam & (0x80_0000 >> playing.cursor) != 0 { playing.act(:confirm) }
-      playing.act(:right)
-    }
-
-    playing.act(:down)
-  }
-}
-
-fn started(day: days.DayIndex, hawk: days.Hawk = 0) -> Game {
-  var playing = Game.new(day, hawk)
-  playing.act(:confirm)
-  playing
-}
-
-// The last day has no nets, and enough crows for any of these.
-type Perches = List<round.Shutter> where 1 <= it.size <= 12
-
-fn jam_of(perches: Perches) -> Shutters {
-  var jam: Shutters = 0
-  for shutter in perches { jam |= 0x80_0000 >> shutter }
-  jam
-}
 
 test "the screen shows the jammed signal beside the sketch" (day: days.DayIndex, jam: Shutters) {
   var playing = started(day)
@@ -220,13 +191,13 @@ test "four crows fail the twelfth check, and nothing is corrected" {
 test "a lost signal has no shutters, and is cried in the town as a blot" {
   var playing = started(0)
   roost(edit playing, 0b1111)
-  for _ in 0..2 { playing.act(:send) }
+  send_to(edit playing, 1)
   expect screen_of(playing).row(screens.held_row)
     == " Gallows Hill has  ▒ ▒ Y   T H E   R O Y A L   H A W K S"
   expect screen_of(playing).row(screens.lost_signal_row).starts_with("   This signal is lost.")
   expect screen_of(playing).left_tower().shut() == 0
 
-  for _ in 0..2 { playing.act(:send) }
+  send_to(edit playing, round.town)
   expect screen_of(playing).reckoning() == [
     `Hear ye, hear ye! "▒▒Y THE ROYAL HAWKS"`,
     "The townsfolk scratch their heads.",
@@ -259,7 +230,7 @@ test "the rules say which signals are worth spoiling" {
   var playing = started(0)
   playing.act(:next_signal)
   roost(edit playing, 0b1111)
-  while not playing.round.has_arrived() { playing.act(:send) }
+  send_to(edit playing, round.town)
   expect playing.round.text().starts_with("FL▒▒") and playing.points() == 0
 
   playing.act(:help)
@@ -283,7 +254,7 @@ test "after up to three crows on each signal, the town hears the king's words" {
       playing.act(:next_signal)
     }
 
-    while playing.round.tower < tower { playing.act(:send) }
+    send_to(edit playing, tower)
   }
 
   reckoning = screen_of(playing).reckoning()
@@ -312,18 +283,6 @@ test rank {
   450 => "Raven of the Realm"
 }
 
-// Plays the day to its reckoning, by the player's own actions.
-fn follow(edit playing: Game, plans: [planner.Plan]) {
-  for tower in 0..round.town {
-    for at, plan in plans {
-      while playing.selected != at { playing.act(:next_signal) }
-      roost(edit playing, plan[tower])
-    }
-
-    while playing.round.tower == tower { playing.act(:send) }
-  }
-}
-
 test "every rank can be earned" {
   (forged_days, points, title) = each(
     (0, 0, "the King's Canary"),
@@ -334,7 +293,7 @@ test "every rank can be earned" {
   )
   var playing = started(0)
   for index, day in days.all {
-    follow(edit playing, if index < forged_days { planner.forgery_plans(day) } else { [] })
+    play_plans(edit playing, if index < forged_days { planner.forgery_plans(day) } else { [] })
     playing.act(:confirm)
   }
 
@@ -344,7 +303,7 @@ test "every rank can be earned" {
 
 test "a perfect forgery is cried in the town, and earns its bonus" {
   var playing = started(1)
-  follow(edit playing, planner.forgery_plans(days.all[1]))
+  forge(edit playing)
   expect screen_of(playing).heading().ends_with("Day 2 of 5   Score 91")
   expect screen_of(playing).reckoning() == [
     `Hear ye, hear ye! "FEED THE CROWS"`,
@@ -354,31 +313,6 @@ test "a perfect forgery is cried in the town, and earns its bonus" {
     "Spare crows           1",
     "Points, with bonus   91",
   ]
-}
-
-// Shutters are given by row and column, from 1 at the top left.
-fn shutters_at(places: [(Int, Int)]) -> Shutters {
-  var shutters: Shutters = 0
-  for (row, column) in places { shutters |= 0x80_0000 >> (6 * (row - 1) + column - 1) }
-  shutters
-}
-
-fn marks_on(playing: Game) -> Shutters { screen_of(playing).left_tower().ravens_marks() }
-
-// Asks about a signal, and returns what the raven says.
-fn ask_about(edit playing: Game, at: Size) -> Text {
-  while playing.selected != at { playing.act(:next_signal) }
-  playing.act(:ask)
-  screen_of(playing).message().trim_prefix(" Raven: ")
-}
-
-fn roost_on_marks(edit playing: Game) {
-  sender = screen_of(playing).left_tower()
-  roost(edit playing, sender.ravens_marks() ^ sender.crows())
-}
-
-fn send_to(edit playing: Game, tower: round.Tower) {
-  while playing.round.tower < tower { playing.act(:send) }
 }
 
 test "the raven's marks keep the crows that they can, move none, and stay" {
@@ -458,8 +392,6 @@ test "when he says to wait, all the signal's crows are to be called back" {
   expect ask_about(edit playing, 0) == "No cheapest way uses this tower, {ending}"
 }
 
-type Sender = Int where 0 <= it < round.town
-
 // The number of crows that these words say to call back.
 fn called_back(words: Str) -> Int? {
   lower = words.lower_ascii()
@@ -538,18 +470,6 @@ test "he can only be asked while crows can roost" {
   expect playing == before
 }
 
-// Asks about every signal at every tower, and roosts on his marks.
-fn follow_the_raven(edit playing: Game) {
-  for tower in playing.round.tower + 1..=round.town {
-    for at in 0..playing.round.slots.size {
-      _ = ask_about(edit playing, at)
-      roost_on_marks(edit playing)
-    }
-
-    send_to(edit playing, tower)
-  }
-}
-
 test "a signal that he has marked scores 10, however often he's asked, until the day restarts" {
   var playing = started(0)
   roost(edit playing, shutters_at([(1, 1), (2, 2), (4, 3)]))
@@ -568,11 +488,11 @@ test "a signal that he has marked scores 10, however often he's asked, until the
 test "the charge follows a signal to a later tower, but not into the next day" {
   var playing = started(0)
   _ = ask_about(edit playing, 0)
-  follow(edit playing, [[0, 0, marks_on(playing)]])
+  play_plans(edit playing, [[0, 0, marks_on(playing)]])
   expect playing.points() == 63
 
   playing.act(:confirm)
-  follow(edit playing, planner.forgery_plans(days.all[1]))
+  forge(edit playing)
   expect playing.points() == 63 + 91
 }
 
@@ -581,7 +501,7 @@ test "all through the last replay, the day counts as at its reckoning, but the h
   is_helped: Bool,
 ) {
   var playing = started(0)
-  follow(edit playing, [[0b1111, 0, 0]])
+  play_plans(edit playing, [[0b1111, 0, 0]])
   playing.act(:confirm)
   send_to(edit playing, 2)
   if is_helped {
@@ -612,14 +532,14 @@ test "all through the last replay, the day counts as at its reckoning, but the h
 test "a marked signal that's only spoiled still scores 6" {
   var playing = started(0)
   _ = ask_about(edit playing, 0)
-  follow(edit playing, [[0b1111, 0, 0]])
+  play_plans(edit playing, [[0b1111, 0, 0]])
   expect playing.points() == 6 + 4
 }
 
 test "his other answers are free" {
   var playing = started(2)
   for at in 0..3 { _ = ask_about(edit playing, at) }
-  follow(edit playing, planner.forgery_plans(days.all[2]))
+  forge(edit playing)
   expect playing.points() == 120
 }
 
@@ -635,12 +555,6 @@ test "the rules and the line of keys mention the raven" {
   expect rules.contains("forging it scores 10. His other answers are free. enter play")
   expect screen_of(started(0)).keys()
     == " arrows  space crow  tab/[/] signal  a raven  s send  r restart  ? help  q quit"
-}
-
-fn started_own(say: Str, want: Str, nets: Str = "bare,bare,bare", hawk: days.Hawk = 0) -> Game {
-  var playing = Game.of_own_day(own_day.make(say, want, own_day.parse_nets(nets)), hawk)
-  playing.act(:confirm)
-  playing
 }
 
 test "a day of your own has its heading, and advice that gives the par and the raven's key" {
@@ -684,7 +598,7 @@ test "its reckoning has the par and the crows spent, and leads nowhere but to th
   expect screen_of(playing).row(screens.said_row) == " The king said     T A X   T H E   P O O R"
   plans = planner.forgery_plans(playing.day())
   expect plans.map(plan => planner.cost(plan)) == [0, 0, 0, 0, 5, 9]
-  follow(edit playing, plans)
+  play_plans(edit playing, plans)
   expect screen_of(playing).reckoning() == [
     `Hear ye, hear ye! "TAX THE RICH"`,
     "The town believes every word.",
@@ -710,7 +624,7 @@ test "its reckoning has the par and the crows spent, and leads nowhere but to th
 
 test "crows that fly home aren't spent, and the spaces that filled out a text aren't cried" {
   var playing = started_own("No pie", "No pie tax")
-  follow(edit playing, [[each(0, 0b111), 0, 0]])
+  play_plans(edit playing, [[each(0, 0b111), 0, 0]])
   expect screen_of(playing).reckoning() == [
     `Hear ye, hear ye! "NO PIE"`,
     "It arrived letter for letter. The king is pleased.",
@@ -724,17 +638,14 @@ test "crows that fly home aren't spent, and the spaces that filled out a text ar
 }
 
 test "he can mend a signal that the crows agree with, which earns nothing but saves the bonus" {
-  own = own_day.make("Tax the poor", "Tax the rich", [:bare, :bare, :bare])
-  var playing = Game.of_own_day(days.Day { ..own, flock: 24 })
-  playing.act(:confirm)
-  while playing.selected != 0 { playing.act(:next_signal) }
+  own = own_day.make("Tax the poor", "Tax the rich", no_nets)
+  var playing = past_the_rules(Game.of_own_day(days.Day { ..own, flock: 24 }))
+  select(edit playing, 0)
   roost(edit playing, 0b11111)
   send_to(edit playing, 1)
   follow_the_raven(edit playing)
   expect screen_of(playing).figure("Crows spent") == 24 and playing.points() == 2 * 10 + 50
 }
-
-fn longest_day() -> Game { started_own("A".repeat(60), "_".repeat(60)) }
 
 test "a flock of 453 stays clear of the advice and the keys" {
   playing = longest_day()
@@ -812,7 +723,7 @@ test "following the raven through the longest day scores 353, and the whole cry 
 test "spare crows add 20 points at most, though the reckoning counts them all" {
   for (start, spare) in [(longest_day(), 449), (started(2), 20)] {
     var playing = copy start
-    follow(edit playing, [[0b100000_100000_100000_100000, 0, 0]])
+    play_plans(edit playing, [[0b100000_100000_100000_100000, 0, 0]])
     expect screen_of(playing).figure("Spare crows") == spare
     expect screen_of(playing).figure("Points") == 26 and playing.points() == 26
   }
@@ -830,7 +741,7 @@ fn free_and_scared(playing: Game) -> (Int?, Int?) {
 test "a hawk of 3 leaves day 1 just the five crows that forge it" {
   var playing = started(0, hawk: 3)
   expect free_and_scared(playing) == (5, 3)
-  follow(edit playing, planner.forgery_plans(playing.day()))
+  forge(edit playing)
   expect screen_of(playing).figure("Spare crows") == 0
   expect screen_of(playing).heading()
     == " CROWS ON THE SHUTTER TELEGRAPH            Day 1 of 5   Scared off 3   Score 70"
@@ -851,12 +762,12 @@ test "a crow that's scared off can't roost, and a restart scares off no more" {
 
 test "the hawk starts afresh on the next day's flock" {
   var playing = started(0, hawk: 1)
-  follow(edit playing, planner.forgery_plans(playing.day()))
+  forge(edit playing)
   expect screen_of(playing).figure("Spare crows") == 2 and playing.points() == 72
 
   playing.act(:confirm)
   expect free_and_scared(playing) == (14, 1)
-  follow(edit playing, planner.forgery_plans(playing.day()))
+  forge(edit playing)
   expect screen_of(playing).figure("Points") == 90 and playing.points() == 162
 }
 
@@ -865,7 +776,7 @@ test "on a day of your own, the hawk leaves par alone, and his crows aren't spen
   var playing = started_own("Tax the poor", "Tax the rich", nets, hawk: 2)
   expect screen_of(playing).message().starts_with(" Par is {par} crows.")
   expect free_and_scared(playing) == (par + 1, 2)
-  follow(edit playing, planner.forgery_plans(playing.day()))
+  forge(edit playing)
   expect screen_of(playing).reckoning()[4..] == [
     "Par                  {par}",
     "Crows spent          {par}",
@@ -880,7 +791,7 @@ test "the raven doesn't count on crows that were scared off" {
     (0, "Roost on my marks. That's 9 crows here, and 9 in all.", 9),
   )
   var playing = started(1, hawk)
-  for _ in 0..2 { playing.act(:next_signal) }
+  select(edit playing, 2)
   roost(edit playing, 0b111111_000000_000000_000000)
   send_to(edit playing, 1)
   expect ask_about(edit playing, 0) == words and marks_on(playing).count_ones() == marks
@@ -900,7 +811,7 @@ test "the hawk stops at par, so following the raven still forges all five days" 
 }
 
 test "he stops at par on the longest day too, whose heading still fits" {
-  var playing = started_own("A".repeat(60), "_".repeat(60), hawk: 5)
+  var playing = longest_day(hawk: 5)
   expect free_and_scared(playing) == (450, 3)
   follow_the_raven(edit playing)
   expect playing.score().is_perfect and screen_of(playing).figure("Crows spent") == 450

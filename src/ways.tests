@@ -1,6 +1,7 @@
 import ./alphabet
 import ./days
 import ./planner
+import ./round { no_nets }
 
 fn par_of(said: Str, wanted: Str, net: Net) -> Size? {
   par(alphabet.to_signals(said), alphabet.to_signals(wanted), [net; town])
@@ -48,7 +49,7 @@ test "a play that wastes crows can still forge, but not for less than par" {
   // Five of the shutters of " A" turn two spaces into it, and a sixth does no harm.
   shutters = [11, 12, 16, 17, 18, 20][..each(5, 6)]
   moves = shutters.map(shutter => Move { at: 0, shutter })
-  arrived = play_any_way([0], [1], 9, [:bare; town], [[], moves, []])
+  arrived = play_any_way([0], [1], 9, no_nets, [[], moves, []])
   expect arrived.text() == " A" and 9 - arrived.flock == shutters.size
-  expect par([0], [1], [:bare; town]) == 5
+  expect par([0], [1], no_nets) == 5
 }
