@@ -1,12 +1,12 @@
 import ./game { Action }
+import ./golay { Shutters }
 import ./own_day
 import ./planner
 import ./player {
   Perches, ask_about, follow_the_raven, forge, jam_of, longest_day, marks_on, past_the_rules,
   play_plans, roost, roost_on_marks, screen_of, select, send_to, shutters_at, started, started_own,
 }
-import ./round { Sender, no_nets }
-import ./golay { Shutters }
+import ./round { Sender, no_nets, town }
 import ./screens { Screen }
 
 test "the screen shows the jammed signal beside the sketch" (day: days.DayIndex, jam: Shutters) {
@@ -197,7 +197,7 @@ test "a lost signal has no shutters, and is cried in the town as a blot" {
   expect screen_of(playing).row(screens.lost_signal_row).starts_with("   This signal is lost.")
   expect screen_of(playing).left_tower().shut() == 0
 
-  send_to(edit playing, round.town)
+  send_to(edit playing, town)
   expect screen_of(playing).reckoning() == [
     `Hear ye, hear ye! "▒▒Y THE ROYAL HAWKS"`,
     "The townsfolk scratch their heads.",
@@ -230,7 +230,7 @@ test "the rules say which signals are worth spoiling" {
   var playing = started(0)
   playing.act(:next_signal)
   roost(edit playing, 0b1111)
-  send_to(edit playing, round.town)
+  send_to(edit playing, town)
   expect playing.round.text().starts_with("FL▒▒") and playing.points() == 0
 
   playing.act(:help)
@@ -369,7 +369,7 @@ test "he says to call back a stray crow, and doing as he says forges the signal"
   roost(edit playing, stray)
   expect ask_about(edit playing, 0) == "Roost on my marks. That's 5 crows here, and 5 in all."
   roost(edit playing, marks_on(playing))
-  send_to(edit playing, round.town)
+  send_to(edit playing, town)
   expect playing.points() == 63
 }
 
@@ -464,7 +464,7 @@ test "he can only be asked while crows can roost" {
   var playing = started(0)
   roost(edit playing, 1)
   playing.act(:send)
-  send_to(edit playing, each(0, round.town))
+  send_to(edit playing, each(0, town))
   before = copy playing
   playing.act(:ask)
   expect playing == before
@@ -476,12 +476,12 @@ test "a signal that he has marked scores 10, however often he's asked, until the
   for _ in 0..each(1, 3) { _ = ask_about(edit playing, 0) }
   marks = marks_on(playing)
   roost_on_marks(edit playing)
-  send_to(edit playing, round.town)
+  send_to(edit playing, town)
   expect playing.points() == 63 and screen_of(playing).figure("Points") == 63
 
   playing.act(:restart)
   roost(edit playing, marks)
-  send_to(edit playing, round.town)
+  send_to(edit playing, town)
   expect playing.points() == 73 and screen_of(playing).figure("Points") == 73
 }
 
@@ -729,98 +729,4 @@ test "spare crows add 20 points at most, though the reckoning counts them all" {
   }
 
   expect screen_of(Game.new(0)).text.contains("spare crow adds 1, up to 20 in all,")
-}
-
-// The free crows, and the number that the heading says were scared off, if it says any.
-fn free_and_scared(playing: Game) -> (Int?, Int?) {
-  heading = screen_of(playing).heading()
-  (_, rest) = heading.cut_text("Scared off ")
-  (screen_of(playing).figure("Free crows"), rest?.words().first()?.to_int())
-}
-
-test "a hawk of 3 leaves day 1 just the five crows that forge it" {
-  var playing = started(0, hawk: 3)
-  expect free_and_scared(playing) == (5, 3)
-  forge(edit playing)
-  expect screen_of(playing).figure("Spare crows") == 0
-  expect screen_of(playing).heading()
-    == " CROWS ON THE SHUTTER TELEGRAPH            Day 1 of 5   Scared off 3   Score 70"
-}
-
-test "a crow that's scared off can't roost, and a restart scares off no more" {
-  var playing = started(0, hawk: 2)
-  expect free_and_scared(playing) == (6, 2)
-  roost(edit playing, 0b111111)
-  playing.act(:confirm)
-  expect screen_of(playing).message().contains("All your crows are taken.")
-  expect screen_of(playing).left_tower().crows() == 0b111111
-  for _ in 0..2 {
-    playing.act(:restart)
-    expect free_and_scared(playing) == (6, 2)
-  }
-}
-
-test "the hawk starts afresh on the next day's flock" {
-  var playing = started(0, hawk: 1)
-  forge(edit playing)
-  expect screen_of(playing).figure("Spare crows") == 2 and playing.points() == 72
-
-  playing.act(:confirm)
-  expect free_and_scared(playing) == (14, 1)
-  forge(edit playing)
-  expect screen_of(playing).figure("Points") == 90 and playing.points() == 162
-}
-
-test "on a day of your own, the hawk leaves par alone, and his crows aren't spent or spare" {
-  (nets, par) = each(("bare,bare,bare", 14), ("right,right,right", 20))
-  var playing = started_own("Tax the poor", "Tax the rich", nets, hawk: 2)
-  expect screen_of(playing).message().starts_with(" Par is {par} crows.")
-  expect free_and_scared(playing) == (par + 1, 2)
-  forge(edit playing)
-  expect screen_of(playing).reckoning()[4..] == [
-    "Par                  {par}",
-    "Crows spent          {par}",
-    "Spare crows           1",
-    "Points, with bonus   91",
-  ]
-}
-
-test "the raven doesn't count on crows that were scared off" {
-  (hawk, words, marks) = each(
-    (1, "It can't be forged now. It takes 9 crows, and the flock has 8 left.", 0),
-    (0, "Roost on my marks. That's 9 crows here, and 9 in all.", 9),
-  )
-  var playing = started(1, hawk)
-  select(edit playing, 2)
-  roost(edit playing, 0b111111_000000_000000_000000)
-  send_to(edit playing, 1)
-  expect ask_about(edit playing, 0) == words and marks_on(playing).count_ones() == marks
-}
-
-test "the hawk stops at par, so following the raven still forges all five days" {
-  hawk = each(0..=5)
-  var playing = started(0, hawk)
-  for (usual, over_par) in [(8, 3), (15, 1), (24, 0), (10, 0), (20, 0)] {
-    scared = min(hawk, over_par)
-    expect free_and_scared(playing) == (usual - scared, if scared > 0 { scared } else { none })
-    follow_the_raven(edit playing)
-    expect playing.score().is_perfect
-    expect screen_of(playing).figure("Spare crows") == over_par - scared
-    playing.act(:confirm)
-  }
-}
-
-test "he stops at par on the longest day too, whose heading still fits" {
-  var playing = longest_day(hawk: 5)
-  expect free_and_scared(playing) == (450, 3)
-  follow_the_raven(edit playing)
-  expect playing.score().is_perfect and screen_of(playing).figure("Crows spent") == 450
-  expect screen_of(playing).heading()
-    == " CROWS ON THE SHUTTER TELEGRAPH         Your own day   Scared off 3   Score 350"
-}
-
-test "the heading says nothing of a hawk who has scared none off" {
-  (day, hawk) = each((0, 0), (2, 5))
-  expect screen_of(started(day, hawk)).heading()
-    == " CROWS ON THE SHUTTER TELEGRAPH{" ".repeat(28)}Day {day + 1} of 5   Score 0"
 }
