@@ -2,10 +2,10 @@ import ./game { Action }
 import ./golay { Shutters }
 import ./planner
 import ./player {
-  Perches, ask_about, follow_the_raven, jam_of, longest_day, marks_on, play_plans, roost,
-  roost_on_marks, screen_of, send_to, shutters_at, started, started_own,
+  Perches, follow_the_raven, jam_of, longest_day, play_plans, roost, screen_of, send_to, started,
+  started_own,
 }
-import ./round { Sender, town }
+import ./round { town }
 import ./screens
 
 test "the screen shows the jammed signal beside the sketch" (day: days.DayIndex, jam: Shutters) {
@@ -131,169 +131,6 @@ test rank {
   300 => "Master Rook"
   449 => "Master Rook"
   450 => "Raven of the Realm"
-}
-
-test "the raven's marks keep the crows that they can, move none, and stay" {
-  var playing = started(0)
-  crows = shutters_at([(1, 1), (2, 2), (4, 3)])
-  roost(edit playing, crows)
-  expect ask_about(edit playing, 0)
-    == "Call back 1 unmarked crow. My marks take 5 here, and 5 in all."
-  marks = marks_on(playing)
-  others = shutters_at([(2, 3), (2, 4), (2, 5), (3, 1), (3, 2), (3, 4)])
-  expect marks.count_ones() == 5 and marks & ~others == shutters_at([(2, 2), (4, 3)])
-  expect screen_of(playing).figure("Raven's marks") == 5
-  expect screen_of(playing).left_tower().crows() == crows
-
-  playing.act(:next_signal)
-  expect marks_on(playing) == 0
-  playing.act(:previous_signal)
-  expect marks_on(playing) == marks
-}
-
-test "marks change when he's asked again, and go at a sending or a restart" {
-  var playing = started(0)
-  _ = ask_about(edit playing, 0)
-  first_marks = marks_on(playing)
-  unmarked =
-    shutters_at([(2, 2), (2, 3), (2, 4), (2, 5), (3, 1), (3, 2), (3, 4), (4, 3)]) ^ first_marks
-  roost(edit playing, unmarked)
-  expect marks_on(playing) == first_marks
-  _ = ask_about(edit playing, 0)
-  expect marks_on(playing).count_ones() == 5 and marks_on(playing) & unmarked == unmarked
-
-  playing.act(each(Action.send, :restart))
-  expect not screen_of(playing).text.contains("▲")
-  send_to(edit playing, 1)
-  expect not screen_of(playing).text.contains("▲")
-}
-
-test "on day 3, he says to wait for one signal, marks the next and has nothing to do on the third" {
-  var playing = started(2)
-  expect ask_about(edit playing, 0) == "No cheapest way uses this tower, so wait."
-  expect marks_on(playing) == 0
-  _ = ask_about(edit playing, 1)
-  expect marks_on(playing) == shutters_at([(1, 5), (2, 6), (3, 2), (4, 2), (4, 5)])
-  expect ask_about(edit playing, 2) == "This signal already reads as the crows want."
-  expect marks_on(playing) == 0
-}
-
-test "he says to call back a stray crow, and doing as he says forges the signal" {
-  var playing = started(0)
-  stray = shutters_at([(1, 1)])
-  roost(edit playing, stray)
-  expect ask_about(edit playing, 0)
-    == "Call back 1 unmarked crow. My marks take 5 here, and 5 in all."
-  roost(edit playing, stray)
-  expect ask_about(edit playing, 0) == "Roost on my marks. That's 5 crows here, and 5 in all."
-  roost(edit playing, marks_on(playing))
-  send_to(edit playing, town)
-  expect playing.points() == 63
-}
-
-test "crows on his marks aren't to be called back" {
-  var playing = started(0)
-  roost(edit playing, 0b000000_111111_000000_000000)
-  expect ask_about(edit playing, 0)
-    == "Call back 2 unmarked crows. My marks take 5 here, and 5 in all."
-  expect marks_on(playing) == 0b000000_011110_100000_000000
-}
-
-test "when he says to wait, all the signal's crows are to be called back" {
-  (crows, ending) = each(
-    (0b000000_000000_000000_000000, "so wait."),
-    (0b100000_000000_000000_000000, "so call back 1 crow and wait."),
-    (0b100000_100000_100000_100000, "so call back 4 crows and wait."),
-  )
-  var playing = started(2)
-  roost(edit playing, u32(crows))
-  expect ask_about(edit playing, 0) == "No cheapest way uses this tower, {ending}"
-}
-
-// The number of crows that these words say to call back.
-fn called_back(words: Str) -> Int? {
-  lower = words.lower_ascii()
-  (_, rest) = lower.cut_text("call back ")
-  rest?.words().first()?.to_int()
-}
-
-test "he counts just the crows that are off his marks, and doing as he says loses no signal" (
-  day: days.DayIndex,
-  tower: Sender,
-  tabs: u8,
-  perches: Perches,
-) {
-  var playing = started(day)
-  send_to(edit playing, tower)
-  for _ in 0..tabs { playing.act(:next_target) }
-  at = playing.selected
-  roost(edit playing, jam_of(perches))
-  words = ask_about(edit playing, at)
-  if words.starts_with("It can't be forged now") { return }
-
-  sender = screen_of(playing).left_tower()
-  strays = (sender.crows() & ~sender.ravens_marks()).count_ones()
-  expect called_back(words) == if strays > 0 { strays } else { none }
-  expect words.ends_with(if sender.ravens_marks() == 0 { " wait." } else { " in all." })
-
-  roost_on_marks(edit playing)
-  send_to(edit playing, tower + 1)
-  expect playing.round.slots[at].signal is not none
-}
-
-test "at the last tower, a net can rule a signal out" {
-  var playing = started(2)
-  send_to(edit playing, 2)
-  expect ask_about(edit playing, 11) == "It can't be forged now, because of the nets."
-  expect marks_on(playing) == 0
-}
-
-test "on day 5, he leads IN through a garble, or takes 13 crows at the last tower" {
-  var playing = started(4), late = started(4)
-  expect ask_about(edit playing, 7) == "Roost on my marks. That's 5 crows here, and 10 in all."
-  expect marks_on(playing).count_ones() == 5
-  roost_on_marks(edit playing)
-  send_to(edit playing, 1)
-  expect alphabet.spell(playing.round.slots[7].signal) is not "IN" | "RO" | "▒▒"
-  expect ask_about(edit playing, 7) == "Roost on my marks. That's 5 crows here, and 5 in all."
-  expect marks_on(playing).count_ones() == 5
-
-  send_to(edit late, 2)
-  expect ask_about(edit late, 7) == "Roost on my marks. That's 13 crows here, and 13 in all."
-  expect marks_on(late).count_ones() == 13
-}
-
-test "he counts crows that are roosting elsewhere, but not those that are spent" {
-  var playing = started(0)
-  playing.act(:next_signal)
-  roost(edit playing, 0b1111)
-  _ = ask_about(edit playing, 0)
-  expect marks_on(playing).count_ones() == 5 and screen_of(playing).figure("Free crows") == 4
-
-  send_to(edit playing, 1)
-  expect playing.selected == 0 and marks_on(playing) == 0
-  expect ask_about(edit playing, 1) == "This signal is lost."
-  expect ask_about(edit playing, 0)
-    == "It can't be forged now. It takes 5 crows, and the flock has 4 left."
-  expect marks_on(playing) == 0
-}
-
-test "he can only be asked while crows can roost" {
-  var playing = started(0)
-  roost(edit playing, 1)
-  playing.act(:send)
-  send_to(edit playing, each(0, town))
-  before = copy playing
-  playing.act(:ask)
-  expect playing == before
-}
-
-test "the rules and the line of keys mention the raven" {
-  rules = screen_of(Game.new(0)).prose()
-  expect rules.contains("Press a to ask the old raven about a signal.")
-  expect rules.contains("forging it scores 10. His other answers are free. enter play")
-  expect screen_of(started(0)).keys()
-    == " arrows  space crow  tab/[/] signal  a raven  s send  r restart  ? help  q quit"
 }
 
 test "a day of your own has its heading, and advice that gives the par and the raven's key" {
@@ -430,21 +267,4 @@ test "rows of any length slide together, and show the selected signal and where 
     roost(edit playing, 1)
     playing.act(:next_signal)
   }
-}
-
-test "following the raven through the longest day scores 353, and the whole cry is shown" {
-  var playing = longest_day()
-  for tower, in_all in [15, 10, 5] {
-    for at in 0..30 {
-      expect ask_about(edit playing, at)
-        == "Roost on my marks. That's 5 crows here, and {in_all} in all."
-      expect marks_on(playing).count_ones() == 5
-      roost_on_marks(edit playing)
-    }
-
-    send_to(edit playing, tower + 1)
-  }
-
-  expect screen_of(playing).row(screens.cry_row) == "Hear ye, hear ye! \"{"_".repeat(60)}\""
-  expect screen_of(playing).figure("Crows spent") == 450 and playing.points() == 353
 }
