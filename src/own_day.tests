@@ -1,4 +1,7 @@
+import ./planner
+import ./player { follow_the_raven, play_plans, screen_of, started_own }
 import ./round { no_nets }
+import ./screens
 
 fn texts_of(own: Day) -> List<Text> {
   [own.proclamation, own.forgery].map(signals => signals.map(s => alphabet.spell(s)).join(""))
@@ -49,4 +52,63 @@ test "there have to be three known nets, which are in the order of the towers" {
   list =
     each("", "left,right", "left,top,bare", "left,left,left,left", "left,left,left,", "left,,left")
   expect parse_nets(list) fails :bad_nets
+}
+
+test "a day of your own has its heading, and advice that gives the par and the raven's key" {
+  (say, want, nets, signals, par) = each(
+    ("Tax the poor", "Tax the rich", "bare,bare,bare", 6, 14),
+    ("Tax the poor", "Tax the rich", "right,right,right", 6, 20),
+    ("No pie", "No pie tax", "bare,bare,bare", 5, 10),
+    ("No pie", "No pie tax", "left,left,left", 5, 15),
+  )
+  playing = started_own(say, want, nets)
+  screen = screen_of(playing)
+  expect screen.heading().ends_with("   Your own day   Score 0")
+    and screen.row(screens.signal_number_row).ends_with(" of {signals}")
+  expect screen.message() == " Par is {par} crows. Press a to ask the old raven about a signal."
+  expect screen_of(playing).figure("Free crows") == par + 3
+}
+
+test "a day of your own ends with its par and the crows spent, and leads only to the same day" {
+  var playing = started_own("Tax the poor", "Tax the rich")
+  expect screen_of(playing).row(screens.said_row) == " The king said     T A X   T H E   P O O R"
+  plans = planner.forgery_plans(playing.day())
+  expect plans.map(plan => planner.cost(plan)) == [0, 0, 0, 0, 5, 9]
+  play_plans(edit playing, plans)
+  expect screen_of(playing).reckoning() == [
+    `Hear ye, hear ye! "TAX THE RICH"`,
+    "The town believes every word.",
+    "Signals forged        2",
+    "Signals spoiled       0",
+    "Par                  14",
+    "Crows spent          14",
+    "Spare crows           3",
+    "Points, with bonus   93",
+  ]
+
+  expect screen_of(playing).keys() == " r play this day again  q quit"
+  before = copy playing
+  playing.act(:confirm)
+  expect playing == before
+
+  playing.act(:restart)
+  expect screen_of(playing).figure("Free crows") == 17
+  follow_the_raven(edit playing)
+  expect screen_of(playing).figure("Points") == 73
+  expect screen_of(playing).heading().ends_with("Your own day   Score 93")
+}
+
+test "crows that fly home aren't spent, and the spaces that filled out a text aren't cried" {
+  var playing = started_own("No pie", "No pie tax")
+  play_plans(edit playing, [[each(0, 0b111), 0, 0]])
+  expect screen_of(playing).reckoning() == [
+    `Hear ye, hear ye! "NO PIE"`,
+    "It arrived letter for letter. The king is pleased.",
+    "Signals forged        0",
+    "Signals spoiled       0",
+    "Par                  10",
+    "Crows spent           0",
+    "Spare crows          13",
+    "Points                0",
+  ]
 }

@@ -13,7 +13,7 @@ test "following the raven forges each of the five days for par" {
   expect day.score(arrived).is_perfect and day.flock - arrived.flock == par
 }
 
-test "and any other day, with not a crow to spare" (
+test "following the raven forges any day, with not a crow to spare" (
   proclamation: [Signal; 2],
   forgery: [Signal; 2],
   nets: [Net; town],
@@ -66,7 +66,7 @@ fn most_kept(playing: Round, signal: Signal, wanted: Signal, in_all: Int) -> Int
 
 type SmallFlock = Int where 0 <= it <= 24
 
-test "he answers as a plain search does" (
+test "the raven answers as a plain search does" (
   tower: Sender,
   signal: Signal,
   wanted: Signal,

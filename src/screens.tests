@@ -28,6 +28,9 @@ pub const after_labels_column = 18
 pub const letters_column = 19
 const right_tower_column = 28
 const panel_column = 55
+pub const last_sliding_signal_column = 73
+
+pub const columns_per_signal = 4
 
 pub data Screen { frame: Frame, text: Text }
 

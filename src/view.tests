@@ -1,12 +1,11 @@
+// Checks what's drawn, and where. The places come from screens.tests, and never from view.stet.
 import ./game { Action }
 import ./golay { Shutters }
-import ./planner
-import ./player {
-  Perches, follow_the_raven, jam_of, longest_day, play_plans, roost, screen_of, send_to, started,
-  started_own,
-}
+import ./player { Perches, jam_of, longest_day, roost, screen_of, send_to, started, started_own }
 import ./round { town }
 import ./screens
+
+const lost_advice = "No crow can mend a lost signal. Choose another, or press r to start again."
 
 test "the screen shows the jammed signal beside the sketch" (day: days.DayIndex, jam: Shutters) {
   var playing = started(day)
@@ -39,7 +38,8 @@ test "the highlight follows the selected signal, and stays on it for the replay"
   var playing = started(each(0..days.count))
   for _ in playing.day().proclamation {
     letters = alphabet.spell(playing.day().proclamation[playing.selected]).char_list()
-    expected = "{" ".repeat(19 + 4 * playing.selected)}{letters[0]} {letters[1]}"
+    column = screens.letters_column + screens.columns_per_signal * playing.selected
+    expected = "{" ".repeat(column)}{letters[0]} {letters[1]}"
     var watching = copy playing
     roost(edit watching, 0b111111_000000_000000_000001)
     watching.act(:send)
@@ -96,8 +96,6 @@ test "a lost signal has no shutters, and is cried in the town as a blot" {
   ]
 }
 
-const lost_advice = "No crow can mend a lost signal. Choose another, or press r to start again."
-
 test "a lost signal has its own advice, which gives way to a refusal or the raven" {
   var playing = started(0)
   roost(edit playing, 0b1111)
@@ -133,21 +131,6 @@ test rank {
   450 => "Raven of the Realm"
 }
 
-test "a day of your own has its heading, and advice that gives the par and the raven's key" {
-  (say, want, nets, signals, par) = each(
-    ("Tax the poor", "Tax the rich", "bare,bare,bare", 6, 14),
-    ("Tax the poor", "Tax the rich", "right,right,right", 6, 20),
-    ("No pie", "No pie tax", "bare,bare,bare", 5, 10),
-    ("No pie", "No pie tax", "left,left,left", 5, 15),
-  )
-  playing = started_own(say, want, nets)
-  screen = screen_of(playing)
-  expect screen.heading().ends_with("   Your own day   Score 0")
-    and screen.row(screens.signal_number_row).ends_with(" of {signals}")
-  expect screen.message() == " Par is {par} crows. Press a to ask the old raven about a signal."
-  expect screen_of(playing).figure("Free crows") == par + 3
-}
-
 test "on any day, the day's advice is given for just the signals that aren't lost" (
   day: days.DayIndex?,
   jams: [[Perches; 3]; 2],
@@ -167,50 +150,6 @@ test "on any day, the day's advice is given for just the signals that aren't los
       playing.act(:next_signal)
     }
   }
-}
-
-test "its reckoning has the par and the crows spent, and leads nowhere but to the same day" {
-  var playing = started_own("Tax the poor", "Tax the rich")
-  expect screen_of(playing).row(screens.said_row) == " The king said     T A X   T H E   P O O R"
-  plans = planner.forgery_plans(playing.day())
-  expect plans.map(plan => planner.cost(plan)) == [0, 0, 0, 0, 5, 9]
-  play_plans(edit playing, plans)
-  expect screen_of(playing).reckoning() == [
-    `Hear ye, hear ye! "TAX THE RICH"`,
-    "The town believes every word.",
-    "Signals forged        2",
-    "Signals spoiled       0",
-    "Par                  14",
-    "Crows spent          14",
-    "Spare crows           3",
-    "Points, with bonus   93",
-  ]
-
-  expect screen_of(playing).keys() == " r play this day again  q quit"
-  before = copy playing
-  playing.act(:confirm)
-  expect playing == before
-
-  playing.act(:restart)
-  expect screen_of(playing).figure("Free crows") == 17
-  follow_the_raven(edit playing)
-  expect screen_of(playing).figure("Points") == 73
-  expect screen_of(playing).heading().ends_with("Your own day   Score 93")
-}
-
-test "crows that fly home aren't spent, and the spaces that filled out a text aren't cried" {
-  var playing = started_own("No pie", "No pie tax")
-  play_plans(edit playing, [[each(0, 0b111), 0, 0]])
-  expect screen_of(playing).reckoning() == [
-    `Hear ye, hear ye! "NO PIE"`,
-    "It arrived letter for letter. The king is pleased.",
-    "Signals forged        0",
-    "Signals spoiled       0",
-    "Par                  10",
-    "Crows spent           0",
-    "Spare crows          13",
-    "Points                0",
-  ]
 }
 
 test "a flock of 453 stays clear of the advice and the keys" {
@@ -242,7 +181,7 @@ test "[ goes to the last of 30 signals, which is then in view in all three rows"
     " Palace has        «{" A".repeat(28)}",
   ]
 
-  expect screen_of(playing).highlighted() == "{" ".repeat(73)}A A"
+  expect screen_of(playing).highlighted() == "{" ".repeat(screens.last_sliding_signal_column)}A A"
 }
 
 test "rows of any length slide together, and show the selected signal and where there's more" {
@@ -253,7 +192,7 @@ test "rows of any length slide together, and show the selected signal and where 
   for at in 0..said.size / 2 {
     roost(edit playing, 1)
     screen = screen_of(playing)
-    rows = screen.strip().map(line => line[18..].words().list().join(""))
+    rows = screen.strip().map(line => line[screens.after_labels_column..].words().list().join(""))
     letters = rows[0].trim_prefix("«").trim_suffix("»")
     from = said.find_bytes(letters) else panic("those aren't the king's words")
     to = from + letters.size
