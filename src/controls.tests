@@ -1,6 +1,6 @@
 // These tests type at the game, and read its screen.
 import ./days
-import ./player { screen_of }
+import ./player { marks_on, screen_of }
 
 fn Game.screen_after(edit self, keys: Str, size: (Int, Int) = (80, 24)) -> Text {
   var session = ui.Session.new(size)
@@ -10,6 +10,16 @@ fn Game.screen_after(edit self, keys: Str, size: (Int, Int) = (80, 24)) -> Text 
 
 fn Game.screen_in(edit self, edit session: ui.Session) -> Text {
   session.render((edit provider) => with ui.View = edit provider { show(edit self) }).text()
+}
+
+// Draws the screen at each of the keeper's turns, as the running program would.
+fn Game.screen_after_waiting(edit self, edit session: ui.Session, time: Duration) -> Text {
+  for _ in 0..time.ms().ceil_div(turn_time.ms()) {
+    _ = @screen_in(edit session)
+    session.advance(turn_time)
+  }
+
+  @screen_in(edit session)
 }
 
 test "the game opens with its rules, and ? brings them back" {
@@ -154,4 +164,37 @@ test "the keeper works a turn at a time, and then says what became of the signal
   }
 
   expect screens[steps + 1].contains(outcome)
+}
+
+test "the keeper waits while the rules are shown, and then works on" {
+  var playing = Game.new(0), session = ui.Session.new((80, 24))
+  session.send_keys("\r l l l s")
+  before = playing.screen_in(edit session)
+  expect before.contains("Turns of the ring     0") and not before.contains("Trial flip")
+
+  session.send_keys("?")
+  expect playing.screen_after_waiting(edit session, 6s).contains("3 crows or fewer")
+  session.send_keys("\r")
+  expect playing.screen_in(edit session) == before
+  expect playing.screen_after_waiting(edit session, 6s).contains("Unreadable!")
+}
+
+test "the raven's words outlast an unused key and the rules, and his marks outlast a move" {
+  var playing = Game.new(0)
+  asked = playing.screen_after("\ra")
+  marks = marks_on(playing)
+  expect asked.contains("Raven: Roost on my marks.") and marks.count_ones() == 5
+  expect playing.screen_after("x") == asked
+  expect playing.screen_after("?\r") == asked
+
+  moved = playing.screen_after("l")
+  expect moved.contains("Roost on five of the eight shutters") and not moved.contains("Raven: ")
+  expect marks_on(playing) == marks
+}
+
+test "a larger window has the same picture in its middle, with nothing around it" {
+  var playing = Game.new(0)
+  picture = playing.screen_after("\r")
+  indented = picture.lines().map(line => Text("{" ".repeat(10)}{line}".trim_end()))
+  expect playing.screen_after("", (100, 30)).trim_end() == "\n\n\n{indented.join("\n")}"
 }

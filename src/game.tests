@@ -1,4 +1,4 @@
-import ./player { send_to, started }
+import ./player { forge, roost, screen_of, send_to, started }
 
 fn Game.act_all(edit self, actions: [Action]) {
   for action in actions { @act(action) }
@@ -84,4 +84,47 @@ test "each signal with crows on it is watched in turn, before the proclamation m
   }
 
   expect playing.scene is :roosting and playing.round.tower == 1
+}
+
+test "the finale leads only to the last day again, which keeps the score" {
+  var playing = started(0)
+  forge(edit playing)
+  for _ in 0..days.count {
+    send_to(edit playing, round.town)
+    playing.act(:confirm)
+  }
+
+  finale = screen_of(playing).text
+  expect finale.contains("You scored 73.")
+  for action in [Action.confirm, :next_target, :ask, :send] {
+    playing.act(action)
+    expect screen_of(playing).text == finale
+  }
+
+  playing.act(:restart)
+  expect screen_of(playing).heading().ends_with("Day 5 of 5   Score 73")
+  expect screen_of(playing).figure("Free crows") == 20
+  playing.act_all([:send, :send, :send, :confirm])
+  expect screen_of(playing).text == finale
+}
+
+test "Tab passes over a lost signal" {
+  var playing = started(2)
+  roost(edit playing, 0b100000_100000_100000_100000)
+  send_to(edit playing, 1)
+  for number in [2, 11, 12, 2] {
+    expect screen_of(playing).text.contains("Signal {number} of 12")
+    playing.act(:next_target)
+  }
+}
+
+test "Tab stays where it is when nothing is left to forge" {
+  var playing = started(0)
+  roost(edit playing, 0b000000_011110_000100_000000)
+  send_to(edit playing, 1)
+  expect playing.round.text().starts_with("FRY")
+  for action in [Action.next_signal, :next_target] {
+    playing.act(action)
+    expect screen_of(playing).text.contains("Signal 2 of 10")
+  }
 }

@@ -4,6 +4,7 @@ import ./player {
   ask_about, follow_the_raven, forge, longest_day, marks_on, roost, screen_of, select, send_to,
   started, started_own,
 }
+import ./round { town }
 
 // The free crows, and the number that the heading says were scared off, if it says any.
 fn free_and_scared(playing: Game) -> (Int?, Int?) {
@@ -97,4 +98,14 @@ test "the heading says nothing of a hawk who has scared none off" {
   (day, hawk) = each((0, 0), (2, 5))
   expect screen_of(started(day, hawk)).heading()
     == " CROWS ON THE SHUTTER TELEGRAPH{" ".repeat(28)}Day {day + 1} of 5   Score 0"
+}
+
+test "the hawk scares off no more when a day of your own is restarted" {
+  var playing = started_own("Tax the poor", "Tax the rich", hawk: 2)
+  expect free_and_scared(playing) == (15, 2)
+  for tower in [0, 0, town] {
+    send_to(edit playing, tower)
+    playing.act(:restart)
+    expect free_and_scared(playing) == (15, 2)
+  }
 }

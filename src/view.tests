@@ -207,3 +207,20 @@ test "rows of any length slide together, and show the selected signal and where 
     playing.act(:next_signal)
   }
 }
+
+test "rows that have slid show their start at the reckoning, and the cry is whole" {
+  said = "ABCDEFGHIJKLMNOPQRSTUVWXYZ012345"
+  var playing = started_own(said, "ABCDEFGHIJKLMNOPQRSTUVWXYZ012346")
+  expect screen_of(playing).row(screens.signal_number_row).ends_with("Signal 16 of 16")
+  expect screen_of(playing).strip().all(row => row.contains("«"))
+
+  send_to(edit playing, town)
+  letters = "A B C D E F G H I J K L M N O P Q R S T U V W X Y Z 0 1 »"
+  expect screen_of(playing).strip() == [
+    " The king said       {letters}",
+    " The crows want      {letters}",
+    " Town has            {letters}",
+  ]
+
+  expect screen_of(playing).row(screens.cry_row).trim() == "Hear ye, hear ye! \"{said}\""
+}

@@ -13,8 +13,7 @@ fn press(terminal: net.Conn, edit screen: tui.Pane, keys: Str, expected: Str) {
   }
 }
 
-// Each step has the keys to type, and what the screen then has to show.
-fn play(command: exec.Command, steps: [(Text, Text)]) {
+fn start(command: exec.Command) -> exec.Child {
   options = exec.Start {
     input: :terminal,
     output: :terminal,
@@ -24,13 +23,41 @@ fn play(command: exec.Command, steps: [(Text, Text)]) {
   }
 
   :started(child) = exec.start(command, options) else panic("it didn't start")
+  child
+}
+
+// The game can't end while the terminal's buffer is full.
+fn read_to_end(terminal: net.Conn, edit screen: tui.Pane) {
+  while tasks.limit_waits(20s, () => terminal.next()) is some(output) { _ = screen.push(output) }
+}
+
+// Each step has the keys to type, and what the screen then has to show.
+fn play(command: exec.Command, steps: [(Text, Text)]) {
+  child = start(command)
   terminal = Exec.stream(child, :input) else panic("it has no terminal")
   var screen = tui.Pane.new(80, 24, 0)
   for (keys, expected) in steps { press(terminal, edit screen, keys, expected) }
-
-  // The game can't end while the terminal's buffer is full.
-  while tasks.limit_waits(20s, () => terminal.next()) is not none {}
+  read_to_end(terminal, edit screen)
   if not exec.wait_for_end(child) is :exited(0) { panic("it didn't end cleanly") }
+}
+
+// SIGTERM brings back the shell's screen and the cursor, with no score, and then ends the game.
+fn terminate_on_first_day(command: exec.Command) {
+  child = start(command)
+  terminal = Exec.stream(child, :input) else panic("it has no terminal")
+  var screen = tui.Pane.new(80, 24, 0)
+  _ = screen.push("$ crows\r\n")
+  shell = screen.frame(0)
+  press(terminal, edit screen, "", "3 crows or fewer")
+  press(terminal, edit screen, "\r", "Day 1 of 5")
+  if screen.frame(0).cursor is not none { panic("it didn't hide the cursor") }
+
+  if Exec.signal(child, :term, false) is not :done { panic("the signal wasn't sent") }
+  read_to_end(terminal, edit screen)
+  after = screen.frame(0)
+  if after.text() != shell.text() { panic("it left {after.text()}") }
+  if after.cursor != shell.cursor { panic("it didn't bring the cursor back") }
+  if exec.wait_for_end(child) is not :killed(15) { panic("it didn't end by SIGTERM") }
 }
 
 fn main() {
@@ -47,6 +74,8 @@ fn main() {
     ("\rs", "Hear ye, hear ye! \"FRY THE ROYAL HAWKS\""),
     ("q", "The crows scored 73."),
   ])
+
+  terminate_on_first_day("{program}")
 
   // The day counts even if the player quits before its last replay is over.
   play("{program}", [
