@@ -37,8 +37,16 @@ pub type Game {
   pub readonly cursor: Shutter = 0,
   pub readonly notice: Text = "",
   pub readonly shows_help: Bool = true,
-  best_points: [Int; days.count] = [0; days.count],
-  best_before_sending: [Int; days.count] = [0; days.count],
+
+  // The points of each day that the player has gone on from.
+  earlier_points: List<Int> = [],
+
+  // A day that's played again counts once, at its best.
+  best_today: Int = 0,
+
+  // A day counts as soon as it leaves the last tower, so `best_today` could give away how a replay
+  // will end. This is what it was before the sending, for the heading to show until then.
+  best_before_replay: Int = 0,
 
   // The shutters that the raven has marked at this tower, for each signal that has any.
   marks: Map<Size, Shutters> = Map(),
@@ -102,12 +110,10 @@ pub fn Game.scared_off(self) -> Size {
 
 pub fn Game.crows_spent(self) -> Int { @day().flock - @scared_off() - @round.flock }
 
-// A day that's played again counts once, at its best.
-pub fn Game.points(self) -> Int { @best_points.sum() }
+pub fn Game.points(self) -> Int { @earlier_points.sum() + @best_today }
 
-// The heading doesn't give away how a replay will end.
 pub fn Game.shown_points(self) -> Int {
-  if @scene is :watching(_) { @best_before_sending.sum() } else { @points() }
+  if @scene is :watching(_) { @earlier_points.sum() + @best_before_replay } else { @points() }
 }
 
 pub fn Game.score(self) -> days.Score { @day().score(@round, @ever_marked) }
@@ -120,11 +126,11 @@ pub fn Game.act(edit self, action: Action) {
   claim if (old self).is_faithful() and (old self).has_few_crows() { @is_faithful() }
 
   // No action loses points, or earns any for another day.
-  claim @keeps_points(old @best_points, old @day_index)
+  claim @keeps_points(old self)
   claim @points() >= old @points()
 
   // A replay only shows what was sent, so the score is the same however it's watched or left.
-  claim if old @scene is :watching(_) { @best_points == old @best_points }
+  claim if old @scene is :watching(_) { @has_same_points(old self) }
 
   // The raven moves no crow.
   claim if action is :ask { @round == old @round }
@@ -143,9 +149,7 @@ pub fn Game.act(edit self, action: Action) {
     (:roosting, _) => @roost(action)
     (:watching(_), :confirm) => @hurry_keeper()
     (:watching(_), :send) => @pass_on()
-    (:reckoning, :confirm) if @own is none => {
-      if DayIndex.of(@day_index + 1) is some(next) { @start_day(next) } else { @scene = :finale }
-    }
+    (:reckoning, :confirm) if @own is none => @go_on()
     (:watching(_) | :reckoning | :finale, _) => {}
   }
 }
@@ -160,6 +164,18 @@ pub fn Game.tick(edit self) {
   claim never panics
 
   if edit @scene is :watching(working) { working.advance() }
+}
+
+fn Game.go_on(edit self) {
+  proved require @scene is :reckoning and @own is none
+
+  if DayIndex.of(@day_index + 1) is some(next) {
+    @start_day(next)
+    @earlier_points.push(@best_today)
+    @best_today = 0
+  } else {
+    @scene = :finale
+  }
 }
 
 fn Game.start_day(edit self, day_index: DayIndex) {
@@ -181,7 +197,7 @@ fn Game.roost(edit self, action: Action) {
   proved require @scene is :roosting
   claim if action is :ask { @round == old @round }
   claim if (old self).is_faithful() and (old self).has_few_crows() { @is_faithful() }
-  claim @keeps_points(old @best_points, old @day_index)
+  claim @keeps_points(old self)
 
   @notice = ""
   match action {
@@ -236,13 +252,13 @@ fn Game.select_target(edit self, first: Size) {
 fn Game.send(edit self) {
   proved require @scene is :roosting
   claim if (old self).is_faithful() and (old self).has_few_crows() { @is_faithful() }
-  claim @keeps_points(old @best_points, old @day_index)
+  claim @keeps_points(old self)
 
   @marks.clear()
-  @best_before_sending = @best_points
+  @best_before_replay = @best_today
   if @round.is_at_last_tower() {
     earned = @day().score(@round.sent(), @ever_marked).points()
-    @best_points[@day_index] = max(@best_points[@day_index], earned)
+    @best_today = max(@best_today, earned)
   }
 
   @watch_from(0)
@@ -267,7 +283,7 @@ fn Game.watch_from(edit self, first: Size) {
 fn Game.hurry_keeper(edit self) {
   proved require @scene is :watching(_)
   claim if (old self).is_faithful() and (old self).has_few_crows() { @is_faithful() }
-  claim @best_points == old @best_points
+  claim @has_same_points(old self)
 
   if edit @scene is :watching(working) and not working.is_done {
     working.finish()
@@ -280,7 +296,7 @@ fn Game.pass_on(edit self) {
   proved require not @round.has_arrived()
   proved require if @round.is_at_last_tower() { @has_counted(@round.sent()) }
   claim if (old self).is_faithful() and (old self).has_few_crows() { @is_faithful() }
-  claim @best_points == old @best_points
+  claim @has_same_points(old self)
 
   @round.send()
   @scene = if @round.has_arrived() { :reckoning } else { :roosting }
@@ -295,11 +311,18 @@ spec fn Game.has_few_crows(self) -> Bool {
 }
 
 spec fn Game.has_counted(self, arrived: Round) -> Bool {
-  @best_points[@day_index] >= day_of(@own, @day_index).score(arrived, @ever_marked).points()
+  @best_today >= day_of(@own, @day_index).score(arrived, @ever_marked).points()
 }
 
-spec fn Game.keeps_points(self, before: [Int; days.count], played: DayIndex) -> Bool {
-  every day in 0..days.count {
-    @best_points[day] == before[day] or (day == played and @best_points[day] > before[day])
+// Only the day that's being played can gain points. Going on keeps them, and starts from none.
+spec fn Game.keeps_points(self, before: Game) -> Bool {
+  if @day_index == before.day_index {
+    @earlier_points == before.earlier_points and @best_today >= before.best_today
+  } else {
+    @earlier_points == before.earlier_points + [before.best_today] and @best_today == 0
   }
+}
+
+spec fn Game.has_same_points(self, before: Game) -> Bool {
+  @earlier_points == before.earlier_points and @best_today == before.best_today
 }
