@@ -23,14 +23,14 @@ fn Game.screen_after_waiting(edit self, edit session: ui.Session, time: Duration
 }
 
 test "the game opens with its rules, and ? brings them back" {
-  var playing = Game.new(0)
+  var playing = Game.new(:numbered(0))
   expect playing.screen_after("").contains("3 crows or fewer")
   expect playing.screen_after("\r").contains("Palace has        F L Y   T H E")
   expect playing.screen_after("?").contains("3 crows or fewer")
 }
 
 test "a crow jams its shutter the wrong way" {
-  var playing = Game.new(0)
+  var playing = Game.new(:numbered(0))
   expect playing.screen_after("\r").contains("▶   ◀   │   │███│███│   │")
   screen = playing.screen_after(" lll l")
   expect screen.contains(`│/v\│   │   │\v/▶███◀   │`) and screen.contains("Free crows            6")
@@ -58,7 +58,7 @@ test "each key in the README's table does what it says" {
   )
 
   // From here, no two actions have the same effect, and each has some.
-  var typed = Game.new(2)
+  var typed = Game.new(:numbered(2))
   _ = typed.screen_after("\r\t ")
   var acted = copy typed
   before = copy typed
@@ -68,15 +68,15 @@ test "each key in the README's table does what it says" {
 }
 
 test "a window that's too small is asked to grow" {
-  var playing = Game.new(0)
+  var playing = Game.new(:numbered(0))
   expect playing.screen_after("", each((79, 24), (80, 23))).contains("The crows need 80 by 24.")
 }
 
 test "Enter at the request for a larger window doesn't go on from a day" {
-  var playing = Game.new(0)
+  var playing = Game.new(:numbered(0))
   expect playing.screen_after("\rsss").contains("r play this day again")
   expect playing.screen_after("\r", (79, 24)).contains("Enlarge the window")
-  expect playing.day_index == 0 and playing.scene is :reckoning
+  expect playing.today == :numbered(0) and playing.scene is :reckoning
 }
 
 type FewColumns = Int where 1 <= it < 80
@@ -90,7 +90,7 @@ test "the game waits while it's hidden, and then goes on from where it was" (
 ) {
   // Hundreds of the actions may be questions to the raven, which take 20 ms each at the Palace.
   set_time_limit(5m)
-  var playing = Game.new(day), session = ui.Session.new((80, 24))
+  var playing = Game.new(:numbered(day)), session = ui.Session.new((80, 24))
   for action in actions { playing.act(action) }
   _ = playing.screen_in(edit session)
   var unhidden = copy playing
@@ -112,7 +112,7 @@ test "the game waits while it's hidden, and then goes on from where it was" (
 }
 
 test "the keeper stops while the game is hidden, and q still quits" {
-  var playing = Game.new(0), session = ui.Session.new((80, 24))
+  var playing = Game.new(:numbered(0)), session = ui.Session.new((80, 24))
   _ = playing.screen_after("\r l l l s")
   for (size, is_shown) in [
     ((80, 24), true),
@@ -138,7 +138,7 @@ test "whatever the player does, there's a screen to show" (
   actions: List<Action>,
 ) {
   set_time_limit(5m)  // As above, for the raven.
-  var playing = Game.new(day)
+  var playing = Game.new(:numbered(day))
   for action in actions {
     playing.act(action)
     expect screen_of(playing).text.contains("q quit")
@@ -151,7 +151,7 @@ test "the keeper works a turn at a time, and then says what became of the signal
     (" l l l ", 23 + 15, "Unreadable!"),
     (" l l l l ", 0, "Fooled!"),
   )
-  var playing = Game.new(0), session = ui.Session.new((80, 24)), screens = List<Text>()
+  var playing = Game.new(:numbered(0)), session = ui.Session.new((80, 24)), screens = List<Text>()
   session.send_keys("\r{keys}s")
   for _ in 0..50 {
     screens.push(playing.screen_in(edit session))
@@ -167,7 +167,7 @@ test "the keeper works a turn at a time, and then says what became of the signal
 }
 
 test "the keeper waits while the rules are shown, and then works on" {
-  var playing = Game.new(0), session = ui.Session.new((80, 24))
+  var playing = Game.new(:numbered(0)), session = ui.Session.new((80, 24))
   session.send_keys("\r l l l s")
   before = playing.screen_in(edit session)
   expect before.contains("Turns of the ring     0") and not before.contains("Trial flip")
@@ -180,7 +180,7 @@ test "the keeper waits while the rules are shown, and then works on" {
 }
 
 test "the raven's words outlast an unused key and the rules, and his marks outlast a move" {
-  var playing = Game.new(0)
+  var playing = Game.new(:numbered(0))
   asked = playing.screen_after("\ra")
   marks = marks_on(playing)
   expect asked.contains("Raven: Roost on my marks.") and marks.count_ones() == 5
@@ -193,7 +193,7 @@ test "the raven's words outlast an unused key and the rules, and his marks outla
 }
 
 test "a larger window has the same picture in its middle, with nothing around it" {
-  var playing = Game.new(0)
+  var playing = Game.new(:numbered(0))
   picture = playing.screen_after("\r")
   indented = picture.lines().map(line => Text("{" ".repeat(10)}{line}".trim_end()))
   expect playing.screen_after("", (100, 30)).trim_end() == "\n\n\n{indented.join("\n")}"

@@ -1,6 +1,7 @@
 // The state of a game, and what each of the player's actions does to it. It knows nothing about
 // keys or the screen.
-import ./days { Day, DayIndex, Hawk }
+import ./calendar { Today }
+import ./days { Day, Hawk }
 import ./golay { Shutters }
 import ./keeper { Keeper }
 import ./raven
@@ -27,9 +28,7 @@ pub type Action =
   | help
 
 pub type Game {
-  // A day of the player's own is the first and only day of its game.
-  pub readonly own: Day? = none,
-  pub readonly day_index: DayIndex,
+  pub readonly today: Today,
   pub readonly hawk: Hawk,
   pub readonly round: Round,
   pub readonly scene: Scene = :roosting,
@@ -54,20 +53,23 @@ pub type Game {
   // The signals that he has marked at any tower since the day started.
   ever_marked: Set<Size> = Set(),
 }
-  claim @selected < @round.slots.size and @round.slots.size == day_of(@own, @day_index).forgery.size
+  claim @selected < @round.slots.size and @round.slots.size == @today.day().forgery.size
   claim @round.has_arrived() == (@scene is :reckoning | :finale)
 
-  // No other day or finale follows a day of the player's own.
-  claim @own is none or (@day_index == 0 and @scene is not :finale)
+  // No finale follows a day of the player's own.
+  claim if @today is :own(_) { @scene is not :finale }
+
+  // Each day before this one is counted once.
+  claim @earlier_points.size == if @today is :numbered(index) { index } else { 0 }
 
   // Whatever was played before, the crows that start a day and those that were scared off add up to
   // its usual flock.
   claim if @round.tower == 0 {
-    @round.flock + day_of(@own, @day_index).scared_off(@hawk) == day_of(@own, @day_index).flock
+    @round.flock + @today.day().scared_off(@hawk) == @today.day().flock
   }
 
   // No day starts with too few crows for its forgery.
-  claim if @round.tower == 0 { @round.flock >= day_of(@own, @day_index).par }
+  claim if @round.tower == 0 { @round.flock >= @today.day().par }
 
   // From the moment that it leaves the last tower, a day counts for no less than its reckoning.
   claim if @scene is :watching(_) and @round.is_at_last_tower() { @has_counted(@round.sent()) }
@@ -79,27 +81,15 @@ pub type Game {
       and working.reading()?.signal == @round.slots[@selected].relayed()
   }
 
-pub fn Game.new(day_index: DayIndex, hawk: Hawk = 0) -> Game {
-  claim result.day_index == day_index and result.hawk == hawk and result.is_faithful()
+pub fn Game.new(take today: Today, hawk: Hawk = 0) -> Game {
+  claim result.today == today and result.hawk == hawk and result.is_faithful()
 
-  var game = Game { day_index, hawk, round: days.all[day_index].start(hawk) }
-  game.start_day(day_index)
+  var game = Game { round: today.day().start(hawk), today, hawk }
+  game.select_target(0)
   game
 }
 
-pub fn Game.of_own_day(take own: Day, hawk: Hawk = 0) -> Game {
-  claim result.own == own and result.hawk == hawk and result.is_faithful()
-
-  var game = Game { day_index: 0, hawk, round: own.start(hawk), own }
-  game.start_day(0)
-  game
-}
-
-pub fn Game.day(self) -> read Day { day_of(@own, @day_index) }
-
-fn day_of(own: Day?, day_index: DayIndex) -> read Day {
-  if own is some(made) { made } else { days.all[day_index] }
-}
+pub fn Game.day(self) -> read Day { @today.day() }
 
 pub fn Game.scared_off(self) -> Size {
   claim if @round.tower == 0 { @round.flock + result == @day().flock }
@@ -135,6 +125,9 @@ pub fn Game.act(edit self, action: Action) {
   // The raven moves no crow.
   claim if action is :ask { @round == old @round }
 
+  // A day of the player's own stays as it was made, and no other day follows it.
+  claim if old @today is :own(_) { @today == old @today }
+
   claim @hawk == old @hawk
   claim never panics
 
@@ -145,11 +138,11 @@ pub fn Game.act(edit self, action: Action) {
 
   match (@scene, action) {
     (_, :help) => @shows_help = true
-    (_, :restart) => @start_day(@day_index)
+    (_, :restart) => @start_day(@today)
     (:roosting, _) => @roost(action)
     (:watching(_), :confirm) => @hurry_keeper()
     (:watching(_), :send) => @pass_on()
-    (:reckoning, :confirm) if @own is none => @go_on()
+    (:reckoning, :confirm) => @go_on()
     (:watching(_) | :reckoning | :finale, _) => {}
   }
 }
@@ -167,30 +160,29 @@ pub fn Game.tick(edit self) {
 }
 
 fn Game.go_on(edit self) {
-  proved require @scene is :reckoning and @own is none
+  proved require @scene is :reckoning
 
-  if DayIndex.of(@day_index + 1) is some(next) {
-    @start_day(next)
-    @earlier_points.push(@best_today)
-    @best_today = 0
-  } else {
-    @scene = :finale
+  match @today.sequel() {
+    :next_day(next) => {
+      @start_day(next)
+      @earlier_points.push(@best_today)
+      @best_today = 0
+    }
+    :finale => @scene = :finale
+    :nothing => {}
   }
 }
 
-fn Game.start_day(edit self, day_index: DayIndex) {
-  proved require @own is none or day_index == 0
+// A day starts as a new game does, but keeps the points and doesn't show the rules again.
+fn Game.start_day(edit self, take today: Today) {
   claim @is_faithful()
 
-  @day_index = day_index
-  @round = day_of(@own, day_index).start(@hawk)
-  @scene = :roosting
-  @selected = 0
-  @cursor = 0
-  @notice = ""
-  @marks.clear()
-  @ever_marked.clear()
-  @select_target(0)
+  self = Game {
+    ..Game.new(today, @hawk),
+    shows_help: false,
+    earlier_points: @earlier_points,
+    best_today: @best_today,
+  }
 }
 
 fn Game.roost(edit self, action: Action) {
@@ -311,12 +303,12 @@ spec fn Game.has_few_crows(self) -> Bool {
 }
 
 spec fn Game.has_counted(self, arrived: Round) -> Bool {
-  @best_today >= day_of(@own, @day_index).score(arrived, @ever_marked).points()
+  @best_today >= @today.day().score(arrived, @ever_marked).points()
 }
 
 // Only the day that's being played can gain points. Going on keeps them, and starts from none.
 spec fn Game.keeps_points(self, before: Game) -> Bool {
-  if @day_index == before.day_index {
+  if @today == before.today {
     @earlier_points == before.earlier_points and @best_today >= before.best_today
   } else {
     @earlier_points == before.earlier_points + [before.best_today] and @best_today == 0

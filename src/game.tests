@@ -65,7 +65,7 @@ test "a day that's played again keeps its best score" {
 test "the days follow one another to the finale" {
   var playing = started(0)
   for index in 0..days.count {
-    expect playing.day_index == index
+    expect playing.today == :numbered(index)
     send_to(edit playing, round.town)
     playing.act(:confirm)
   }

@@ -7,6 +7,7 @@ import screen_io { ScreenIo }
 import system
 import terminal
 import extra/term_ui as ui
+import ./calendar { Today }
 import ./controls
 import ./days
 import ./game { Game }
@@ -106,16 +107,15 @@ fn print_totals(most_crows: survey.Crows, promised: Int, others: Int) {
 // How long the game has to put the terminal back after a signal such as SIGTERM.
 const time_to_stop = 5s
 
-fn new_game(options: Options) -> Game {
-  hawk = options.hawk else 0
+fn first_day(options: Options) -> Today {
   (some(say), some(want)) =
-    (options.say, options.want) else return Game.new((options.day else 1) - 1, hawk)
+    (options.say, options.want) else return :numbered((options.day else 1) - 1)
   nets = own_day.parse_nets(options.nets else "bare,bare,bare")
-  Game.of_own_day(own_day.make(say.text(), want.text(), nets), hawk)
+  :own(own_day.make(say.text(), want.text(), nets))
 }
 
 fn play(asked: Options) -> u8 {
-  var playing = new_game(asked) catch problem {
+  var playing = Game.new(first_day(asked), asked.hawk else 0) catch problem {
     return cli.report(cli.invalid("crows", system.unquoted_line(problem.message())))
   }
 

@@ -14,10 +14,12 @@ pub fn past_the_rules(take playing: Game) -> Game {
   playing
 }
 
-pub fn started(day: DayIndex, hawk: Hawk = 0) -> Game { past_the_rules(Game.new(day, hawk)) }
+pub fn started(day: DayIndex, hawk: Hawk = 0) -> Game {
+  past_the_rules(Game.new(:numbered(day), hawk))
+}
 
 pub fn started_own(say: Str, want: Str, nets: Str = "bare,bare,bare", hawk: Hawk = 0) -> Game {
-  past_the_rules(Game.of_own_day(own_day.make(say, want, own_day.parse_nets(nets)), hawk))
+  past_the_rules(Game.new(:own(own_day.make(say, want, own_day.parse_nets(nets))), hawk))
 }
 
 pub fn longest_day(hawk: Hawk = 0) -> Game {

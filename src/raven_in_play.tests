@@ -183,7 +183,7 @@ test "following the raven through the longest day scores 353, and the whole cry 
 }
 
 test "the rules and the line of keys mention the raven" {
-  rules = screen_of(Game.new(0)).prose()
+  rules = screen_of(Game.new(:numbered(0))).prose()
   expect rules.contains("Press a to ask the old raven about a signal.")
   expect rules.contains("forging it scores 10. His other answers are free. enter play")
   expect screen_of(started(0)).keys()

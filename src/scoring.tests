@@ -69,7 +69,7 @@ test "spare crows add 20 points at most, though the reckoning counts them all" {
     expect screen_of(playing).figure("Points") == 26 and playing.points() == 26
   }
 
-  expect screen_of(Game.new(0)).text.contains("spare crow adds 1, up to 20 in all,")
+  expect screen_of(Game.new(:numbered(0))).text.contains("spare crow adds 1, up to 20 in all,")
 }
 
 test "all through the last replay, the day counts as at its reckoning, but the heading waits" (
@@ -171,7 +171,7 @@ test "following the raven on day 5 is charged once for each signal, though one t
 
 test "mending a signal that the crows agree with earns nothing, but saves the bonus" {
   own = own_day.make("Tax the poor", "Tax the rich", no_nets)
-  var playing = past_the_rules(Game.of_own_day(days.Day { ..own, flock: 24 }))
+  var playing = past_the_rules(Game.new(:own(days.Day { ..own, flock: 24 })))
   select(edit playing, 0)
   roost(edit playing, 0b11111)
   send_to(edit playing, 1)

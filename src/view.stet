@@ -237,8 +237,8 @@ fn draw_reckoning(edit frame: Frame, playing: Game) {
     figure("Signals spoiled", score.spoiled),
   ]
 
-  if playing.own is some(own) {
-    lines.push(figure("Par", own.par))
+  if playing.today.shows_par() {
+    lines.push(figure("Par", playing.day().par))
     lines.push(figure("Crows spent", playing.crows_spent()))
   }
 
@@ -252,7 +252,7 @@ fn draw_reckoning(edit frame: Frame, playing: Game) {
     put_centered(edit frame, width / 2, 15 + row, line, art.plain)
   }
 
-  going_on = if playing.own is none { "enter go on  " } else { "" }
+  going_on = if playing.today.sequel() is :nothing { "" } else { "enter go on  " }
   draw_keys(edit frame, "{going_on}r play this day again  q quit")
 }
 
@@ -284,14 +284,8 @@ table rank(points: Int) -> Str {
 // Draws the title, the hills, and the proclamation as it stands, with one signal picked out.
 fn draw_country(edit frame: Frame, playing: Game, selected: Size?) {
   frame.put(1, 0, "CROWS ON THE SHUTTER TELEGRAPH", art.bold)
-  heading = if playing.own is none {
-    "Day {playing.day_index + 1} of {days.count}"
-  } else {
-    "Your own day"
-  }
-
   scared = if playing.scared_off() > 0 { "   Scared off {playing.scared_off()}" } else { "" }
-  status = "{heading}{scared}   Score {playing.shown_points()}"
+  status = "{playing.today.title()}{scared}   Score {playing.shown_points()}"
   frame.put(width - 1 - status.size, 0, status, art.plain)
   art.draw_hills(edit frame, 2, playing.round)
   draw_strip(edit frame, playing, selected)
