@@ -139,7 +139,7 @@ pub fn Game.act(edit self, action: Action) {
   match (@scene, action) {
     (_, :help) => @shows_help = true
     (_, :restart) => @start_day(@today)
-    (:roosting, _) => @roost(action)
+    (:roosting, _) => @act_at_tower(action)
     (:watching(_), :confirm) => @hurry_keeper()
     (:watching(_), :send) => @pass_on()
     (:reckoning, :confirm) => @go_on()
@@ -185,7 +185,8 @@ fn Game.start_day(edit self, take today: Today) {
   }
 }
 
-fn Game.roost(edit self, action: Action) {
+// Passes each of the player's actions at a tower to the method that carries it out.
+fn Game.act_at_tower(edit self, action: Action) {
   proved require @scene is :roosting
   claim if action is :ask { @round == old @round }
   claim if (old self).is_faithful() and (old self).has_few_crows() { @is_faithful() }
@@ -197,14 +198,20 @@ fn Game.roost(edit self, action: Action) {
     :down => @move_cursor(1, 0)
     :left => @move_cursor(0, -1)
     :right => @move_cursor(0, 1)
-    :previous_signal => @selected = (@selected - 1).floor_mod(@round.slots.size)
-    :next_signal => @selected = (@selected + 1) % @round.slots.size
+    :previous_signal => @move_selection(-1)
+    :next_signal => @move_selection(1)
     :next_target => @select_target(@selected + 1)
-    :confirm => @round.toggle_crow(@selected, @cursor) catch refusal { @notice = refusal.message }
+    :confirm => @toggle_crow()
     :ask => @ask_raven()
     :send => @send()
     :restart | :help => {}
   }
+}
+
+fn Game.toggle_crow(edit self) {
+  proved require @scene is :roosting
+
+  @round.toggle_crow(@selected, @cursor) catch refusal { @notice = refusal.message }
 }
 
 fn Game.ask_raven(edit self) {
@@ -224,6 +231,14 @@ fn Game.move_cursor(edit self, down: Int, across: Int) {
 
   row = (@cursor / columns + down).floor_mod(rows)
   @cursor = row * columns + (@cursor + across).floor_mod(columns)
+}
+
+// The selection wraps around at the ends of the proclamation.
+fn Game.move_selection(edit self, step: Int) {
+  require -1 <= step <= 1
+  proved require @scene is :roosting
+
+  @selected = (@selected + step).floor_mod(@round.slots.size)
 }
 
 // Selects the next signal that's still to be forged, if there is one.
