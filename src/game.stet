@@ -2,10 +2,10 @@
 // keys or the screen.
 import ./calendar { Today }
 import ./days { Day, Hawk }
-import ./golay { Shutters }
+import ./golay { Shutters, Signal }
 import ./keeper { Keeper }
 import ./raven
-import ./round { Round, Shutter }
+import ./round { Round, Shutter, Slot }
 
 pub const columns = 6
 pub const rows = golay.shutter_count / columns
@@ -107,6 +107,11 @@ pub fn Game.shown_points(self) -> Int {
 }
 
 pub fn Game.score(self) -> days.Score { @day().score(@round, @ever_marked) }
+
+pub fn Game.selected_slot(self) -> Slot { @round.slots[@selected] }
+
+// What the crows want the selected signal to be.
+pub fn Game.wanted_signal(self) -> Signal { @day().forgery[@selected] }
 
 // The raven's marks on the selected signal.
 pub fn Game.selected_marks(self) -> Shutters { @marks.get(@selected) else 0 }
@@ -217,7 +222,7 @@ fn Game.toggle_crow(edit self) {
 fn Game.ask_raven(edit self) {
   proved require @scene is :roosting
 
-  answer = raven.ask(@round, @selected, @day().forgery[@selected])
+  answer = raven.ask(@round, @selected, @wanted_signal())
   @notice = "Raven: {answer.words()}"
   if answer is :roost(marks, _, _) {
     @marks[@selected] = marks

@@ -52,6 +52,11 @@ pub fn Keeper.finish(edit self) {
 
 pub fn Keeper.reading(self) -> Reading? { golay.decode(@seen) }
 
+// Nothing is corrected until the keeper is done, or if the signal is unreadable.
+pub fn Keeper.corrected(self) -> Shutters {
+  if @is_done { @reading()?.mended else 0 } else { 0 }
+}
+
 // Once the errors are caught, this shows only the flip that caught them.
 pub fn Keeper.look(self) -> Look {
   // The replay catches just the shutters that the tower corrects, apart from the last one, which

@@ -2,11 +2,10 @@
 import extra/tui { Frame, Style }
 import ./alphabet
 import ./art { Face, put_centered }
-import ./days
 import ./game { Game }
 import ./golay { Signal }
-import ./keeper { Keeper, Parity }
-import ./round { Slot }
+import ./keeper { Keeper }
+import ./wording
 
 const width = 80
 const height = 24
@@ -22,30 +21,6 @@ const strip_room = 15
 // The free crows are drawn between the panel and the advice.
 const birds_in_a_row = 6
 const bird_rows = 5
-
-const help = """
-  The king's words go from tower to tower, two letters at a time, on
-  twenty-four shutters. Your crows jam the shutters that they roost on
-  the wrong way, and the next tower has to work out what was meant.
-
-    3 crows or fewer   The tower puts it right. Your crows fly home.
-    4 crows            The tower notices, and the signal is lost.
-    5 crows or more    The tower may be fooled...
-
-  The crows have sketched the signals that they would rather send. Get
-  a signal within three shutters of its sketch, and the next tower
-  will kindly "correct" the rest.
-
-  A forged signal scores {days.forged_points}. Spoiling one that the crows want changed
-  scores {days.spoiled_points}, and spoiling any other scores nothing. If you score, each
-  spare crow adds 1, up to {days.most_spare_points} in all, and a perfect forgery adds {days.perfect_bonus}.
-
-  Press a to ask the old raven about a signal. Once he has marked its
-  shutters, forging it scores {days.helped_points}. His other answers are free.
-  """
-
-const lost_signal_advice =
-  "No crow can mend a lost signal. Choose another, or press r to start again."
 
 pub fn fits(columns: Size, rows: Size) -> Bool { columns >= width and rows >= height }
 
@@ -69,55 +44,45 @@ fn draw_scene(edit frame: Frame, playing: Game) {
     :reckoning => draw_reckoning(edit frame, playing)
     :finale => draw_finale(edit frame, playing)
   }
+
+  draw_keys(edit frame, wording.keys(playing))
 }
 
 fn draw_help(edit frame: Frame) {
   put_centered(edit frame, width / 2, 0, `\v/        \v/    /v\            \v/`, art.crow)
-  put_centered(edit frame, width / 2, 2, "CROWS ON THE SHUTTER TELEGRAPH", art.bold)
-  for row, line in help.lines() { frame.put(6, 4 + row, line, art.plain) }
-  draw_keys(edit frame, "enter play  q quit")
+  put_centered(edit frame, width / 2, 2, wording.title, art.bold)
+  for row, line in wording.rules.lines() { frame.put(6, 4 + row, line, art.plain) }
+  draw_keys(edit frame, wording.rules_keys)
 }
 
 fn draw_roosting(edit frame: Frame, playing: Game) {
   draw_country(edit frame, playing, playing.selected)
-  slot = playing.round.slots[playing.selected]
-  wanted = playing.day().forgery[playing.selected]
+  slot = playing.selected_slot()
   sketch = Face {
-    title: "The sketch: {quoted(wanted)}",
-    shut: golay.encode(wanted),
+    title: wording.sketch_title(playing),
+    shut: golay.encode(playing.wanted_signal()),
     paint: art.sketch,
   }
 
-  var lines: List<Text> = ["Signal {playing.selected + 1} of {playing.round.slots.size}", ""]
   if slot.shown() is some(shut) {
     draw_sender(edit frame, playing, shut)
     marks = playing.selected_marks()
     netted = playing.round.net_on(playing.round.tower).shutters
     art.draw_marks(edit frame, first_tower, tower_top, marks, netted)
     art.draw_cursor(edit frame, first_tower, tower_top, playing.cursor)
-    lines.push(figure("Unlike the sketch", (shut ^ sketch.shut).count_ones()))
-    lines.push(figure("Crows on this signal", slot.crows.count_ones()))
-    if marks != 0 { lines.push(figure("Raven's marks ▲", marks.count_ones())) }
   } else {
     frame.put(first_tower + 2, tower_top + 5, "This signal is lost.", art.alarm)
   }
 
   art.draw_tower(edit frame, second_tower, tower_top, sketch)
-  lines.push(figure("Free crows", playing.round.free_crows()))
-  draw_panel(edit frame, lines)
+  draw_panel(edit frame, wording.roosting_panel(playing))
   draw_free_crows(edit frame, playing.round.free_crows())
 
   if playing.notice.is_empty() {
-    advice = if slot.signal is none { lost_signal_advice } else { playing.day().advice }
-    frame.put(1, height - 2, advice, art.sketch)
+    frame.put(1, height - 2, wording.advice(playing), art.sketch)
   } else {
     frame.put(1, height - 2, playing.notice, art.alarm)
   }
-
-  draw_keys(
-    edit frame,
-    "arrows  space crow  tab/[/] signal  a raven  s send  r restart  ? help  q quit",
-  )
 }
 
 // If they don't all fit, the last row counts the rest.
@@ -139,9 +104,9 @@ fn draw_free_crows(edit frame: Frame, free: Size) {
 }
 
 fn draw_sender(edit frame: Frame, playing: Game, shut: golay.Shutters) {
-  slot = playing.round.slots[playing.selected]
+  slot = playing.selected_slot()
   face = Face {
-    title: "{art.tower_names[playing.round.tower]}: {quoted(slot.signal)}",
+    title: wording.sender_title(playing),
     shut,
     crows: slot.crows,
     netted: playing.round.net_on(playing.round.tower).shutters,
@@ -154,10 +119,8 @@ fn draw_sender(edit frame: Frame, playing: Game, shut: golay.Shutters) {
 fn draw_watching(edit frame: Frame, playing: Game, working: Keeper) {
   draw_country(edit frame, playing, playing.selected)
   draw_sender(edit frame, playing, working.seen)
-  reading = if working.is_done { working.reading() } else { none }
-  mended = reading?.mended else 0
-  letters = if working.is_done { quoted(reading?.signal) } else { "?" }
-  title = "{art.tower_names[playing.round.tower + 1]}: {letters}"
+  mended = working.corrected()
+  title = wording.reader_title(playing, working)
   art.draw_tower(edit frame, second_tower, tower_top, Face { title, shut: working.seen ^ mended })
 
   look = working.look()
@@ -165,95 +128,28 @@ fn draw_watching(edit frame: Frame, playing: Game, working: Keeper) {
   art.underline(edit frame, second_tower, tower_top, look.flipped, "???", art.crow)
   art.underline(edit frame, second_tower, tower_top, mended, "^^^", art.alarm)
   art.underline(edit frame, second_tower, tower_top, mended & look.flipped, "^?^", art.alarm)
-  lamps = look.syndrome.to_radix(2, golay.check_size).replace("0", "· ").replace("1", "● ")
-  draw_panel(edit frame, [
-    "The keeper's trap ═══",
-    "",
-    figure("Turns of the ring", look.turns),
-    figure("Checks that fail", look.failed_checks()),
-    lamps,
-    panel_line("Parity check", parity_lamp(look.parity)),
-    "",
-    if look.flipped == 0 { "" } else { "Stubborn! Trial flip ???" },
-    if mended == 0 { "" } else { figure("Corrected ^^^", mended.count_ones()) },
-  ])
+  draw_panel(edit frame, wording.keeper_panel(look, mended))
 
   if working.is_done {
-    slot = playing.round.slots[playing.selected]
-    frame.put(1, height - 2, outcome(slot, playing.day().forgery[playing.selected]), art.bold)
-  } else {
     frame.put(
       1,
       height - 2,
-      "The keeper turns the ring until the trap holds the jammed shutters...",
-      art.sketch,
+      wording.outcome(playing.selected_slot(), playing.wanted_signal()),
+      art.bold,
     )
+  } else {
+    frame.put(1, height - 2, wording.keeper_at_work, art.sketch)
   }
-
-  draw_keys(edit frame, "enter go on  s skip to the next tower  q quit")
 }
-
-table parity_lamp(parity: Parity) -> Str {
-  :unchecked => "?"
-  :even      => "·"
-  :odd       => "●"
-}
-
-fn outcome(slot: Slot, wanted: Signal) -> Text {
-  relayed = slot.relayed()
-  if relayed is none {
-    return "Unreadable! It would take four corrections, which is one too many."
-  }
-
-  if relayed == slot.signal {
-    return "Put right: the keeper reads {quoted(relayed)}. Your crows fly home."
-  }
-
-  if relayed == wanted {
-    return "Forged! The keeper reads {quoted(relayed)}, just as the crows wanted."
-  }
-
-  "Fooled! The keeper reads {quoted(relayed)} for {quoted(slot.signal)}, though the crows wanted {quoted(wanted)}."
-}
-
-fn quoted(signal: Signal?) -> Text { "\"{alphabet.spell(signal)}\"" }
 
 fn draw_reckoning(edit frame: Frame, playing: Game) {
   draw_country(edit frame, playing, none)
   score = playing.score()
-  cry = playing.round.text()
-  put_centered(edit frame, width / 2, 11, "Hear ye, hear ye! \"{cry.trim_end()}\"", art.bold)
-  verdict = if score.is_perfect {
-    playing.day().triumph[..]
-  } else if cry == playing.day().start().text() {
-    "It arrived letter for letter. The king is pleased."
-  } else {
-    "The townsfolk scratch their heads."
-  }
-
-  put_centered(edit frame, width / 2, 13, verdict, art.sketch)
-  var lines: List<Text> = [
-    figure("Signals forged", score.forged),
-    figure("Signals spoiled", score.spoiled),
-  ]
-
-  if playing.today.shows_par() {
-    lines.push(figure("Par", playing.day().par))
-    lines.push(figure("Crows spent", playing.crows_spent()))
-  }
-
-  lines += [
-    figure("Spare crows", score.spare_crows),
-    "",
-    figure(if score.is_perfect { "Points, with bonus" } else { "Points" }, score.points()),
-  ]
-
-  for row, line in lines {
+  put_centered(edit frame, width / 2, 11, wording.cry(playing), art.bold)
+  put_centered(edit frame, width / 2, 13, wording.verdict(playing, score), art.sketch)
+  for row, line in wording.reckoning_figures(playing, score) {
     put_centered(edit frame, width / 2, 15 + row, line, art.plain)
   }
-
-  going_on = if playing.today.sequel() is :nothing { "" } else { "enter go on  " }
-  draw_keys(edit frame, "{going_on}r play this day again  q quit")
 }
 
 fn draw_finale(edit frame: Frame, playing: Game) {
@@ -261,31 +157,15 @@ fn draw_finale(edit frame: Frame, playing: Game) {
     put_centered(edit frame, width / 2, 5 + row, line, art.crow)
   }
 
-  put_centered(edit frame, width / 2, 10, "The king gives up, and sends a horseman.", art.plain)
-  put_centered(edit frame, width / 2, 12, "You scored {playing.points()}.", art.bold)
-  put_centered(
-    edit frame,
-    width / 2,
-    14,
-    "The flock names you {rank(playing.points())}.",
-    art.sketch,
-  )
-  draw_keys(edit frame, "r play the last day again  q quit")
-}
-
-table rank(points: Int) -> Str {
-  0         => "the King's Canary"
-  1..=149   => "Fledgling"
-  150..=299 => "Jackdaw"
-  300..=449 => "Master Rook"
-  else      => "Raven of the Realm"
+  put_centered(edit frame, width / 2, 10, wording.ending, art.plain)
+  put_centered(edit frame, width / 2, 12, wording.final_score(playing.points()), art.bold)
+  put_centered(edit frame, width / 2, 14, wording.final_rank(playing.points()), art.sketch)
 }
 
 // Draws the title, the hills, and the proclamation as it stands, with one signal picked out.
 fn draw_country(edit frame: Frame, playing: Game, selected: Size?) {
-  frame.put(1, 0, "CROWS ON THE SHUTTER TELEGRAPH", art.bold)
-  scared = if playing.scared_off() > 0 { "   Scared off {playing.scared_off()}" } else { "" }
-  status = "{playing.today.title()}{scared}   Score {playing.shown_points()}"
+  frame.put(1, 0, wording.title, art.bold)
+  status = wording.status(playing)
   frame.put(width - 1 - status.size, 0, status, art.plain)
   art.draw_hills(edit frame, 2, playing.round)
   draw_strip(edit frame, playing, selected)
@@ -322,10 +202,6 @@ fn put_letters(edit frame: Frame, left: Int, row: Int, signal: Signal?, style: S
   letters = alphabet.spell(signal).char_list()
   frame.put(left, row, "{letters[0]} {letters[1]}", style)
 }
-
-fn figure(name: Str, number: Int) -> Text { panel_line(name, "{number}") }
-
-fn panel_line(name: Str, value: Str) -> Text { "{name.pad_end(20)}{value.pad_start(3)}" }
 
 fn draw_panel(edit frame: Frame, lines: [Text]) {
   for row, line in lines { frame.put(panel_left, tower_top + 1 + row, line, art.plain) }

@@ -1,4 +1,5 @@
 // Checks what's drawn, and where. The places come from screens.tests, and never from view.stet.
+import ./days
 import ./game { Action }
 import ./golay { Shutters }
 import ./player { Perches, jam_of, longest_day, roost, screen_of, send_to, started, started_own }
@@ -110,25 +111,6 @@ test "a lost signal has its own advice, which gives way to a refusal or the rave
     playing.act(action)
     expect screen_of(playing).message() == " {words}"
   }
-}
-
-test "the keeper says whether it was fooled as the crows wanted" {
-  // Five of the shutters of " A" are enough to turn two spaces into it.
-  fooled = Slot { signal: 0, crows: 0b000000_000001_100011_100000 }
-  expect outcome(fooled, 1) == `Forged! The keeper reads " A", just as the crows wanted.`
-  expect outcome(fooled, 2)
-    == `Fooled! The keeper reads " A" for "  ", though the crows wanted " B".`
-}
-
-test rank {
-  0   => "the King's Canary"
-  1   => "Fledgling"
-  149 => "Fledgling"
-  150 => "Jackdaw"
-  299 => "Jackdaw"
-  300 => "Master Rook"
-  449 => "Master Rook"
-  450 => "Raven of the Realm"
 }
 
 test "on any day, the day's advice is given for just the signals that aren't lost" (
