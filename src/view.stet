@@ -3,8 +3,8 @@ import extra/tui { Frame, Style }
 import ./alphabet
 import ./art { Face, put_centered }
 import ./game { Game }
-import ./golay { Signal }
-import ./keeper { Keeper }
+import ./golay { Shutters, Signal }
+import ./keeper { Keeper, Look }
 import ./wording
 
 const width = 80
@@ -15,8 +15,15 @@ const first_tower = 1
 const second_tower = 28
 const panel_left = 55
 
-// How many signals fit in a row of letters. A row that slides gives one up to its arrows.
-const strip_room = 15
+// The strip's letters start two spaces after its longest label, "Gallows Hill has".
+const strip_left = 19
+
+// A signal is two letters, and each letter or arrow has a space after it.
+const signal_width = 4
+const arrow_width = 2
+
+// How many signals fit in a row of letters. A row that slides gives one up to its two arrows.
+const strip_room = (width - strip_left) / signal_width
 
 // The free crows are drawn between the panel and the advice.
 const birds_in_a_row = 6
@@ -57,32 +64,45 @@ fn draw_help(edit frame: Frame) {
 
 fn draw_roosting(edit frame: Frame, playing: Game) {
   draw_country(edit frame, playing, playing.selected)
-  slot = playing.selected_slot()
-  sketch = Face {
+  draw_perches(edit frame, playing)
+  draw_sketch(edit frame, playing)
+  draw_panel(edit frame, wording.roosting_panel(playing))
+  draw_free_crows(edit frame, playing.round.free_crows())
+  draw_message(edit frame, wording.roosting_message(playing))
+}
+
+// Draws the sending tower with the raven's marks and the cursor, unless its signal is lost.
+fn draw_perches(edit frame: Frame, playing: Game) {
+  shut = playing.selected_slot().shown() else {
+    frame.put(first_tower + 2, tower_top + 5, "This signal is lost.", art.alarm)
+    return
+  }
+
+  draw_sender(edit frame, playing, shut)
+  netted = playing.round.net_on(playing.round.tower).shutters
+  art.draw_marks(edit frame, first_tower, tower_top, playing.selected_marks(), netted)
+  art.draw_cursor(edit frame, first_tower, tower_top, playing.cursor)
+}
+
+fn draw_sender(edit frame: Frame, playing: Game, shut: Shutters) {
+  face = Face {
+    title: wording.sender_title(playing),
+    shut,
+    crows: playing.selected_slot().crows,
+    netted: playing.round.net_on(playing.round.tower).shutters,
+  }
+
+  art.draw_tower(edit frame, first_tower, tower_top, face)
+}
+
+fn draw_sketch(edit frame: Frame, playing: Game) {
+  face = Face {
     title: wording.sketch_title(playing),
     shut: golay.encode(playing.wanted_signal()),
     paint: art.sketch,
   }
 
-  if slot.shown() is some(shut) {
-    draw_sender(edit frame, playing, shut)
-    marks = playing.selected_marks()
-    netted = playing.round.net_on(playing.round.tower).shutters
-    art.draw_marks(edit frame, first_tower, tower_top, marks, netted)
-    art.draw_cursor(edit frame, first_tower, tower_top, playing.cursor)
-  } else {
-    frame.put(first_tower + 2, tower_top + 5, "This signal is lost.", art.alarm)
-  }
-
-  art.draw_tower(edit frame, second_tower, tower_top, sketch)
-  draw_panel(edit frame, wording.roosting_panel(playing))
-  draw_free_crows(edit frame, playing.round.free_crows())
-
-  if playing.notice.is_empty() {
-    frame.put(1, height - 2, wording.advice(playing), art.sketch)
-  } else {
-    frame.put(1, height - 2, playing.notice, art.alarm)
-  }
+  art.draw_tower(edit frame, second_tower, tower_top, face)
 }
 
 // If they don't all fit, the last row counts the rest.
@@ -103,43 +123,27 @@ fn draw_free_crows(edit frame: Frame, free: Size) {
   }
 }
 
-fn draw_sender(edit frame: Frame, playing: Game, shut: golay.Shutters) {
-  slot = playing.selected_slot()
-  face = Face {
-    title: wording.sender_title(playing),
-    shut,
-    crows: slot.crows,
-    netted: playing.round.net_on(playing.round.tower).shutters,
-  }
-
-  art.draw_tower(edit frame, first_tower, tower_top, face)
+fn draw_watching(edit frame: Frame, playing: Game, working: Keeper) {
+  (look, corrected) = (working.look(), working.corrected())
+  draw_country(edit frame, playing, playing.selected)
+  draw_sender(edit frame, playing, working.seen)
+  draw_reader(edit frame, wording.reader_title(playing, working), working.seen ^ corrected)
+  draw_keepers_marks(edit frame, look, corrected)
+  draw_panel(edit frame, wording.keeper_panel(look, corrected))
+  draw_message(edit frame, wording.keeper_message(playing, working))
 }
 
 // The second tower shows what its keeper sees, and at the end what the keeper makes of it.
-fn draw_watching(edit frame: Frame, playing: Game, working: Keeper) {
-  draw_country(edit frame, playing, playing.selected)
-  draw_sender(edit frame, playing, working.seen)
-  mended = working.corrected()
-  title = wording.reader_title(playing, working)
-  art.draw_tower(edit frame, second_tower, tower_top, Face { title, shut: working.seen ^ mended })
+fn draw_reader(edit frame: Frame, take title: Text, shut: Shutters) {
+  art.draw_tower(edit frame, second_tower, tower_top, Face { title, shut })
+}
 
-  look = working.look()
+// Where a shutter has several marks, the last one covers the others.
+fn draw_keepers_marks(edit frame: Frame, look: Look, corrected: Shutters) {
   art.underline(edit frame, second_tower, tower_top, look.trapped, "═══", art.sketch)
   art.underline(edit frame, second_tower, tower_top, look.flipped, "???", art.crow)
-  art.underline(edit frame, second_tower, tower_top, mended, "^^^", art.alarm)
-  art.underline(edit frame, second_tower, tower_top, mended & look.flipped, "^?^", art.alarm)
-  draw_panel(edit frame, wording.keeper_panel(look, mended))
-
-  if working.is_done {
-    frame.put(
-      1,
-      height - 2,
-      wording.outcome(playing.selected_slot(), playing.wanted_signal()),
-      art.bold,
-    )
-  } else {
-    frame.put(1, height - 2, wording.keeper_at_work, art.sketch)
-  }
+  art.underline(edit frame, second_tower, tower_top, corrected, "^^^", art.alarm)
+  art.underline(edit frame, second_tower, tower_top, corrected & look.flipped, "^?^", art.alarm)
 }
 
 fn draw_reckoning(edit frame: Frame, playing: Game) {
@@ -178,16 +182,21 @@ fn draw_strip(edit frame: Frame, playing: Game, selected: Size?) {
   frame.put(1, strip_top + 2, "{art.tower_names[playing.round.tower]} has", art.faint)
   day = playing.day()
   count = playing.round.slots.size
-  (shown, margin) = if count <= strip_room { (count, 19) } else { (strip_room - 1, 21) }
+  (shown, margin) = if count <= strip_room {
+    (count, strip_left)
+  } else {
+    (strip_room - 1, strip_left + arrow_width)
+  }
+
   first = ((selected else 0) - shown / 2).clamp(0, count - shown)
   for row in strip_top..strip_top + 3 {
-    if first > 0 { frame.put(margin - 2, row, "«", art.bold) }
-    if first + shown < count { frame.put(margin + 4 * shown, row, "»", art.bold) }
+    if first > 0 { frame.put(margin - arrow_width, row, "«", art.bold) }
+    if first + shown < count { frame.put(margin + signal_width * shown, row, "»", art.bold) }
   }
 
   for at in first..first + shown {
     slot = playing.round.slots[at]
-    left = margin + 4 * (at - first)
+    left = margin + signal_width * (at - first)
     wish = if day.is_target(at) { art.sketch } else { art.faint }
     put_letters(edit frame, left, strip_top, day.proclamation[at], art.royal)
     put_letters(edit frame, left, strip_top + 1, day.forgery[at], wish)
@@ -205,6 +214,16 @@ fn put_letters(edit frame: Frame, left: Int, row: Int, signal: Signal?, style: S
 
 fn draw_panel(edit frame: Frame, lines: [Text]) {
   for row, line in lines { frame.put(panel_left, tower_top + 1 + row, line, art.plain) }
+}
+
+fn draw_message(edit frame: Frame, message: wording.Message) {
+  frame.put(1, height - 2, message.text, style_of(message.kind))
+}
+
+table style_of(kind: wording.MessageKind) -> Style {
+  :advice  => art.sketch
+  :notice  => art.alarm
+  :outcome => art.bold
 }
 
 fn draw_keys(edit frame: Frame, keys: Str) { frame.put(1, height - 1, keys, art.faint) }

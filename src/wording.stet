@@ -7,6 +7,10 @@ import ./golay { Shutters, Signal }
 import ./keeper { Keeper, Look, Parity }
 import ./round { Slot }
 
+// The line above the keys. A notice is a refusal or the raven's words.
+pub data Message { text: Text, kind: MessageKind }
+pub type MessageKind = advice | notice | outcome
+
 pub const title = "CROWS ON THE SHUTTER TELEGRAPH"
 
 pub const rules = """
@@ -70,8 +74,14 @@ pub fn roosting_panel(playing: Game) -> List<Text> {
   lines
 }
 
-pub fn advice(playing: Game) -> Str {
-  if playing.selected_slot().signal is none { lost_signal_advice } else { playing.day().advice }
+pub fn roosting_message(playing: Game) -> Message {
+  if not playing.notice.is_empty() {
+    Message { text: playing.notice, kind: :notice }
+  } else if playing.selected_slot().signal is none {
+    Message { text: lost_signal_advice, kind: :advice }
+  } else {
+    Message { text: playing.day().advice, kind: :advice }
+  }
 }
 
 pub fn reader_title(playing: Game, working: Keeper) -> Text {
@@ -103,9 +113,14 @@ table parity_lamp(parity: Parity) -> Str {
   :odd       => "●"
 }
 
-pub const keeper_at_work = "The keeper turns the ring until the trap holds the jammed shutters..."
+const keeper_at_work = "The keeper turns the ring until the trap holds the jammed shutters..."
 
-pub fn outcome(slot: Slot, wanted: Signal) -> Text {
+pub fn keeper_message(playing: Game, working: Keeper) -> Message {
+  if not working.is_done { return Message { text: keeper_at_work, kind: :advice } }
+  Message { text: outcome(playing.selected_slot(), playing.wanted_signal()), kind: :outcome }
+}
+
+fn outcome(slot: Slot, wanted: Signal) -> Text {
   relayed = slot.relayed()
   if relayed is none {
     return "Unreadable! It would take four corrections, which is one too many."
