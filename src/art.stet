@@ -2,7 +2,7 @@
 import extra/tui { Frame, Style }
 import ./game { columns, rows }
 import ./golay { Shutters }
-import ./round { Round, Shutter, bit_of }
+import ./round { Round, Shutter, bit_of, town }
 
 pub const plain = Style {}
 pub const faint = Style { dim: true }
@@ -13,7 +13,7 @@ pub const sketch = Style { color: :cyan }
 pub const green = Style { color: :green }
 pub const alarm = Style { color: :red, bold: true }
 
-pub const tower_names: [Text; round.town + 1] = ["Palace", "Gallows Hill", "Rook's Tor", "Town"]
+pub const tower_names: [Text; town + 1] = ["Palace", "Gallows Hill", "Rook's Tor", "Town"]
 
 const cell_width = 4
 pub const tower_width = columns * cell_width + 1
@@ -101,29 +101,23 @@ fn place_of(left: Int, top: Int, shutter: Shutter) -> (Int, Int) {
 }
 
 // Draws the whole chain in four rows, with a light on the tower that holds the proclamation.
-pub fn draw_hills(edit frame: Frame, top: Int, playing: Round) {
-  for tower in 0..=round.town {
+pub fn draw_hills(edit frame: Frame, top: Int, round: Round) {
+  for tower in 0..=town {
     middle = 10 + 20 * tower
-    paint = if tower == playing.tower { Style { ..royal, bold: true } } else { faint }
-    put_centered(
-      edit frame,
-      middle,
-      top,
-      if tower == round.town { `/\ ┼ /\` } else { "▞▚▞" },
-      paint,
-    )
+    paint = if tower == round.tower { Style { ..royal, bold: true } } else { faint }
+    put_centered(edit frame, middle, top, if tower == town { `/\ ┼ /\` } else { "▞▚▞" }, paint)
     put_centered(edit frame, middle, top + 1, "__..--'       '--.._", green)
     put_centered(
       edit frame,
       middle,
       top + 1,
-      if tower == round.town { "▙▟▐█▌▙▟" } else { `_/X\_` },
+      if tower == town { "▙▟▐█▌▙▟" } else { `_/X\_` },
       paint,
     )
     put_centered(edit frame, middle, top + 2, tower_names[tower], paint)
-    net = playing.net_on(tower)
+    net = round.net_on(tower)
     if net is not :bare { put_centered(edit frame, middle, top + 3, net.title, green) }
-    if tower == playing.tower and not playing.has_arrived() {
+    if tower == round.tower and not round.has_arrived() {
       frame.put(middle + 4, top, "· · · · · · >", royal)
     }
   }

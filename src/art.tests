@@ -1,3 +1,4 @@
+import ./round { Net }
 import ./screens
 
 test "a tower shows its shutters, crows, net and cursor without color" {
@@ -6,7 +7,7 @@ test "a tower shows its shutters, crows, net and cursor without color" {
     title: "Palace",
     shut: bit_of(0) | bit_of(8) | bit_of(23),
     crows: bit_of(8) | bit_of(9),
-    netted: round.Net.bottom.shutters,
+    netted: Net.bottom.shutters,
   }
 
   draw_tower(edit frame, 0, 0, face)
@@ -28,7 +29,7 @@ test "a tower shows its shutters, crows, net and cursor without color" {
 test "any tower can be read back from its picture" (
   shut: Shutters,
   crows: Shutters,
-  net: round.Net,
+  net: Net,
   cursor: Shutter,
 ) {
   var frame = Frame.new((40, 20))
@@ -66,7 +67,7 @@ test "marks go under their own shutters, and hide none" (shut: Shutters, marked:
 test "the raven's marks hide no shutter, crow, net or cursor" (
   shut: Shutters,
   crows: Shutters,
-  net: round.Net,
+  net: Net,
   cursor: Shutter,
   marked: Shutters,
 ) {
@@ -82,9 +83,9 @@ test "the raven's marks hide no shutter, crow, net or cursor" (
 }
 
 test "the hills show where the proclamation is, and which towers have nets" {
-  var frame = Frame.new((80, 4)), playing = Round.new([], 0, [:bare, :right, :bare])
-  playing.send()
-  draw_hills(edit frame, 0, playing)
+  var frame = Frame.new((80, 4)), round = Round.new([], 0, [:bare, :right, :bare])
+  round.send()
+  draw_hills(edit frame, 0, round)
   text = frame.text()
   expect text.lines()[0].starts_with("         ▞▚▞                 ▞▚▞  · · · · · · >  ▞▚▞")
   expect text.lines()[3].trim_end() == "{" ".repeat(24)}right netted"

@@ -1,19 +1,20 @@
 import ./planner { Plan, cheapest_plan }
+import ./round { bit_of, town }
 import ./ways
 
 fn play(day: Day, plans: [Plan]) -> Score {
-  var playing = day.start()
-  for tower in 0..round.town {
+  var round = day.start()
+  for tower in 0..town {
     for at, plan in plans {
       for shutter in 0..golay.shutter_count {
-        if plan[tower] & round.bit_of(shutter) != 0 { playing.toggle_crow(at, shutter) }
+        if plan[tower] & bit_of(shutter) != 0 { round.toggle_crow(at, shutter) }
       }
     }
 
-    playing.send()
+    round.send()
   }
 
-  day.score(playing)
+  day.score(round)
 }
 
 test "every day's forgery can be made with its flock" {

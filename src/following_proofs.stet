@@ -14,37 +14,37 @@ pub fn play_as_told(
     succeeds and result.has_arrived() and result.holds(forgery) and flock - result.flock == par
   }
 
-  var playing = Round.new(proclamation, flock, nets)
+  var round = Round.new(proclamation, flock, nets)
   spec at_first = ways.total_for(nets, proclamation, forgery, forgery.size)
   spec is_fair = ways.par(proclamation, forgery, nets) is some(par) and par <= flock
-  proof ways.the_palace_needs_par(playing, proclamation, forgery, forgery.size)
+  proof ways.the_palace_needs_par(round, proclamation, forgery, forgery.size)
   for tower in 0..town {
-    invariant playing.tower == tower and playing.slots.size == forgery.size
+    invariant round.tower == tower and round.slots.size == forgery.size
     invariant if is_fair {
-      can_forge(playing, forgery)
-        and flock - playing.flock + ways.still_needed(playing, forgery, forgery.size) == at_first
+      can_forge(round, forgery)
+        and flock - round.flock + ways.still_needed(round, forgery, forgery.size) == at_first
     }
 
-    spec before = playing
-    roost_as_told(edit playing, forgery)
-    spec roosted = playing
-    playing.send()
+    spec before = round
+    roost_as_told(edit round, forgery)
+    spec roosted = round
+    round.send()
     proof ways.roosting_changes_no_need(before, roosted, forgery, forgery.size)
     proof if is_fair {
-      his_sending_wastes_no_crow(roosted, playing, forgery, forgery.size)
+      his_sending_wastes_no_crow(roosted, round, forgery, forgery.size)
     }
   }
 
-  proof if is_fair { the_town_has_the_forgery(playing, forgery) }
-  playing
+  proof if is_fair { the_town_has_the_forgery(round, forgery) }
+  round
 }
 
 // No crow is roosting yet, and the flock can still make the whole forgery.
-spec fn can_forge(playing: Round, forgery: [Signal]) -> Bool {
-  playing.free_crows() == playing.flock
-    and ways.still_needed(playing, forgery, forgery.size) <= playing.flock
-    and every at, slot in playing.slots {
-      slot.crows == 0 and ways.needed_for(playing, forgery, at) < ways.out_of_reach
+spec fn can_forge(round: Round, forgery: [Signal]) -> Bool {
+  round.free_crows() == round.flock
+    and ways.still_needed(round, forgery, forgery.size) <= round.flock
+    and every at, slot in round.slots {
+      slot.crows == 0 and ways.needed_for(round, forgery, at) < ways.out_of_reach
     }
 }
 
@@ -59,21 +59,20 @@ spec fn is_on_course(slot: Slot, nets: [Net; town], tower: Tower, wanted: Signal
       == ways.fewest(nets, tower, signal ^ wanted)
 }
 
-fn roost_as_told(edit playing: Round, forgery: [Signal]) {
-  require playing.slots.size == forgery.size, not playing.has_arrived()
-  spec start = old playing
-  claim ways.has_same_signals(playing, start) and playing.flock == start.flock
+fn roost_as_told(edit round: Round, forgery: [Signal]) {
+  require round.slots.size == forgery.size, not round.has_arrived()
+  spec start = old round
+  claim ways.has_same_signals(round, start) and round.flock == start.flock
   claim if can_forge(start, forgery) {
-    succeeds and every at, slot in playing.slots {
-      is_on_course(slot, start.nets, start.tower, forgery[at])
-    }
+    succeeds
+      and every at, slot in round.slots { is_on_course(slot, start.nets, start.tower, forgery[at]) }
   }
 
   for at, wanted in forgery {
-    invariant ways.has_same_signals(playing, start) and playing.flock == start.flock
+    invariant ways.has_same_signals(round, start) and round.flock == start.flock
     invariant if can_forge(start, forgery) {
-      playing.flock - playing.free_crows() <= ways.still_needed(start, forgery, at)
-        and every other, slot in playing.slots {
+      round.flock - round.free_crows() <= ways.still_needed(start, forgery, at)
+        and every other, slot in round.slots {
           if other < at {
             is_on_course(slot, start.nets, start.tower, forgery[other])
           } else {
@@ -83,50 +82,50 @@ fn roost_as_told(edit playing: Round, forgery: [Signal]) {
     }
 
     proof needs_add_up(start, forgery, at + 1, forgery.size)
-    roost_on_one(edit playing, at, wanted)
+    roost_on_one(edit round, at, wanted)
   }
 }
 
-fn roost_on_one(edit playing: Round, at: Size, wanted: Signal) {
-  require at < playing.slots.size, not playing.has_arrived()
-  spec start = old playing
-  claim changes_only_crows_on(start, playing, at)
+fn roost_on_one(edit round: Round, at: Size, wanted: Signal) {
+  require at < round.slots.size, not round.has_arrived()
+  spec start = old round
+  claim changes_only_crows_on(start, round, at)
   claim if start.slots[at] is Slot { signal: some(signal), crows: 0 } {
     needed = ways.fewest(start.nets, start.tower, signal ^ wanted)
     if needed < ways.out_of_reach and needed <= start.free_crows() {
       succeeds
-        and is_on_course(playing.slots[at], start.nets, start.tower, wanted)
-        and start.free_crows() - playing.free_crows() <= needed
+        and is_on_course(round.slots[at], start.nets, start.tower, wanted)
+        and start.free_crows() - round.free_crows() <= needed
     }
   }
 
-  proof nothing_to_change_costs_nothing(playing.nets, playing.tower)
-  proof nothing_to_change_costs_nothing(playing.nets, playing.tower + 1)
-  if ask(playing, at, wanted) is :roost(marks, _, _) { roost_on(edit playing, at, marks) }
+  proof nothing_to_change_costs_nothing(round.nets, round.tower)
+  proof nothing_to_change_costs_nothing(round.nets, round.tower + 1)
+  if ask(round, at, wanted) is :roost(marks, _, _) { roost_on(edit round, at, marks) }
 }
 
-fn roost_on(edit playing: Round, at: Size, marks: Shutters) {
-  require at < playing.slots.size, not playing.has_arrived()
-  spec start = old playing
+fn roost_on(edit round: Round, at: Size, marks: Shutters) {
+  require at < round.slots.size, not round.has_arrived()
+  spec start = old round
   spec has_room = start.slots[at].crows == 0
     and start.slots[at].signal is not none
     and marks & start.nets[start.tower].shutters == 0
     and marks.count_ones() <= start.free_crows()
-  claim changes_only_crows_on(start, playing, at)
+  claim changes_only_crows_on(start, round, at)
   claim if has_room {
     succeeds
-      and playing.slots[at].crows == marks
-      and start.free_crows() - playing.free_crows() == marks.count_ones()
+      and round.slots[at].crows == marks
+      and start.free_crows() - round.free_crows() == marks.count_ones()
   }
 
   for shutter in 0..golay.shutter_count {
     invariant if has_room {
-      playing.slots[at].crows == marks_before(marks, shutter)
-        and start.free_crows() - playing.free_crows() == marks_before(marks, shutter).count_ones()
+      round.slots[at].crows == marks_before(marks, shutter)
+        and start.free_crows() - round.free_crows() == marks_before(marks, shutter).count_ones()
     }
 
     proof one_more_mark(marks, shutter, start.nets[start.tower].shutters)
-    if marks & round.bit_of(shutter) != 0 { playing.toggle_crow(at, shutter) }
+    if marks & bit_of(shutter) != 0 { round.toggle_crow(at, shutter) }
   }
 }
 
@@ -140,8 +139,8 @@ spec fn marks_before(marks: Shutters, count: Int) -> Shutters {
   if count <= 0 { 0 } else if count >= 24 { marks } else { marks & ~(u32(0xff_ffff) >> count) }
 }
 
-proof fn one_more_mark(marks: Shutters, shutter: round.Shutter, netted: Shutters) {
-  spec bit = round.bit_of(shutter)
+proof fn one_more_mark(marks: Shutters, shutter: Shutter, netted: Shutters) {
+  spec bit = bit_of(shutter)
   spec before = marks_before(marks, shutter)
   spec after = marks_before(marks, shutter + 1)
   claim before & bit == 0 and after == if marks & bit != 0 { before ^ bit } else { before } by bits
@@ -160,12 +159,11 @@ proof fn nothing_to_change_costs_nothing(nets: [Net; town], tower: Tower) {
   }
 }
 
-proof fn needs_add_up(playing: Round, forgery: [Signal], some_of_them: Int, count: Int) {
+proof fn needs_add_up(round: Round, forgery: [Signal], some_of_them: Int, count: Int) {
   require 0 <= some_of_them <= count
-  claim ways.still_needed(playing, forgery, some_of_them)
-    <= ways.still_needed(playing, forgery, count)
+  claim ways.still_needed(round, forgery, some_of_them) <= ways.still_needed(round, forgery, count)
 
-  if some_of_them < count { needs_add_up(playing, forgery, some_of_them, count - 1) }
+  if some_of_them < count { needs_add_up(round, forgery, some_of_them, count - 1) }
 }
 
 proof fn his_sending_wastes_no_crow(before: Round, after: Round, forgery: [Signal], count: Int) {

@@ -6,7 +6,7 @@ import ./round { Net, town }
 import ./ways
 
 pub const most_letters = 60
-const spare_crows = 3
+const crows_over_par = 3
 
 // Each text is named by the option that gives it.
 pub type Words = say | want
@@ -46,7 +46,7 @@ pub fn make(say: Str, want: Str, nets: [Net; town]) -> Day {
   Day {
     proclamation,
     forgery,
-    flock: par + spare_crows,
+    flock: par + crows_over_par,
     par,
     nets,
     advice: "Par is {par} crows. Press a to ask the old raven about a signal.",

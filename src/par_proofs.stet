@@ -15,30 +15,30 @@ pub fn play_any_way(
     flock - result.flock >= crows
   }
 
-  var playing = Round.new(proclamation, flock, nets)
+  var round = Round.new(proclamation, flock, nets)
   spec at_first = total_for(nets, proclamation, forgery, forgery.size)
-  proof the_palace_needs_par(playing, proclamation, forgery, forgery.size)
+  proof the_palace_needs_par(round, proclamation, forgery, forgery.size)
   for tower in 0..town {
-    invariant flock - playing.flock + still_needed(playing, forgery, forgery.size) >= at_first
+    invariant flock - round.flock + still_needed(round, forgery, forgery.size) >= at_first
 
-    spec before = playing
-    make_moves(edit playing, moves[tower])
-    spec roosted = playing
-    playing.send()
+    spec before = round
+    make_moves(edit round, moves[tower])
+    spec roosted = round
+    round.send()
     proof roosting_changes_no_need(before, roosted, forgery, forgery.size)
-    proof a_sending_pays_its_way(roosted, playing, forgery, forgery.size)
+    proof a_sending_pays_its_way(roosted, round, forgery, forgery.size)
   }
 
-  proof if playing.holds(forgery) { a_forgery_needs_nothing(playing, forgery, forgery.size) }
-  playing
+  proof if round.holds(forgery) { a_forgery_needs_nothing(round, forgery, forgery.size) }
+  round
 }
 
-fn make_moves(edit playing: Round, moves: [Move]) {
-  claim has_same_signals(playing, old playing) and playing.flock == old playing.flock
+fn make_moves(edit round: Round, moves: [Move]) {
+  claim has_same_signals(round, old round) and round.flock == old round.flock
 
   for move in moves {
-    if move.at < playing.slots.size {
-      playing.toggle_crow(move.at, move.shutter) catch _ {}
+    if move.at < round.slots.size {
+      round.toggle_crow(move.at, move.shutter) catch _ {}
     }
   }
 }
@@ -51,35 +51,34 @@ pub spec fn has_same_signals(a: Round, b: Round) -> Bool {
 }
 
 // The fewest crows that would still forge one signal.
-pub spec fn needed_for(playing: Round, forgery: [Signal], at: Int) -> Int {
+pub spec fn needed_for(round: Round, forgery: [Signal], at: Int) -> Int {
   claim 0 <= result <= out_of_reach
 
-  if at < 0 or at >= playing.slots.size or at >= forgery.size { return 0 }
-  signal = playing.slots[at].signal else return out_of_reach
-  fewest(playing.nets, playing.tower, signal ^ forgery[at])
+  if at < 0 or at >= round.slots.size or at >= forgery.size { return 0 }
+  signal = round.slots[at].signal else return out_of_reach
+  fewest(round.nets, round.tower, signal ^ forgery[at])
 }
 
 // The same for the first `count` signals.
-pub spec fn still_needed(playing: Round, forgery: [Signal], count: Int) -> Int {
+pub spec fn still_needed(round: Round, forgery: [Signal], count: Int) -> Int {
   claim result >= 0
 
   if count <= 0 { return 0 }
-  still_needed(playing, forgery, count - 1) + needed_for(playing, forgery, count - 1)
+  still_needed(round, forgery, count - 1) + needed_for(round, forgery, count - 1)
 }
 
 pub proof fn the_palace_needs_par(
-  playing: Round,
+  round: Round,
   proclamation: [Signal],
   forgery: [Signal],
   count: Int,
 ) {
-  require playing.tower == 0, playing.holds(proclamation)
+  require round.tower == 0, round.holds(proclamation)
   require 0 <= count <= forgery.size, forgery.size == proclamation.size
-  claim still_needed(playing, forgery, count)
-    == total_for(playing.nets, proclamation, forgery, count)
+  claim still_needed(round, forgery, count) == total_for(round.nets, proclamation, forgery, count)
 
   if count > 0 {
-    the_palace_needs_par(playing, proclamation, forgery, count - 1)
+    the_palace_needs_par(round, proclamation, forgery, count - 1)
   }
 }
 

@@ -2,7 +2,7 @@
 part raven_proofs, following_proofs
 
 import ./golay { Shutters, Signal }
-import ./round { Net, Round, Slot, Tower, town }
+import ./round { Net, Round, Shutter, Slot, Tower, bit_of, town }
 import ./ways { Change }
 
 // He gives the first of these that applies. Strays are the signal's crows that are off his marks.
@@ -31,35 +31,35 @@ pub fn Answer.words(self) -> Text {
   }
 }
 
-pub fn ask(playing: Round, at: Size, wanted: Signal) -> Answer {
-  require at < playing.slots.size, not playing.has_arrived()
-  claim match playing.slots[at].signal {
+pub fn ask(round: Round, at: Size, wanted: Signal) -> Answer {
+  require at < round.slots.size, not round.has_arrived()
+  claim match round.slots[at].signal {
     none => result is :lost
-    some(signal) => is_right(result, playing, signal, playing.slots[at].crows, wanted)
+    some(signal) => is_right(result, round, signal, round.slots[at].crows, wanted)
   }
 
-  slot = playing.slots[at]
+  slot = round.slots[at]
   signal = slot.signal else return :lost
   if signal == wanted { return :as_wanted }
 
-  net = playing.net_on(playing.tower)
-  (here, later) = (ways.step_costs(net), ways.costs_after(playing.nets, playing.tower))
-  proof ways.cheapest_is_fewest(playing.nets, playing.tower, here, later)
+  net = round.net_on(round.tower)
+  (here, later) = (ways.step_costs(net), ways.costs_after(round.nets, round.tower))
+  proof ways.cheapest_is_fewest(round.nets, round.tower, here, later)
   change = signal ^ wanted
   in_all = ways.cheapest(change, here, later)
   if in_all == ways.out_of_reach { return :netted }
-  if in_all > playing.flock { return :too_few_crows(in_all, playing.flock) }
+  if in_all > round.flock { return :too_few_crows(in_all, round.flock) }
 
   var best: Shutters? = none
   spec var best_step: Change = 0
   for step in 1..golay.signal_count {
     invariant if best is some(chosen) {
-      is_cheapest_step(playing.nets, playing.tower, change, best_step)
+      is_cheapest_step(round.nets, round.tower, change, best_step)
         and chosen == jam_for(best_step, net, slot.crows)
     }
 
     invariant every tried: Change {
-      if tried < step and is_cheapest_step(playing.nets, playing.tower, change, tried) {
+      if tried < step and is_cheapest_step(round.nets, round.tower, change, tried) {
         best is some(chosen)
           and most_to_keep(tried, slot.crows) <= (chosen & slot.crows).count_ones()
       }
@@ -73,9 +73,9 @@ pub fn ask(playing: Round, at: Size, wanted: Signal) -> Answer {
     }
   }
 
-  proof every_way_starts_with_a_step(playing.nets, playing.tower, signal, wanted, slot.crows)
+  proof every_way_starts_with_a_step(round.nets, round.tower, signal, wanted, slot.crows)
   proof if best is some(chosen) {
-    a_step_starts_a_way(playing.nets, playing.tower, signal, wanted, best_step, chosen)
+    a_step_starts_a_way(round.nets, round.tower, signal, wanted, best_step, chosen)
   }
 
   marks = best else return :wait(slot.crows.count_ones())

@@ -35,29 +35,28 @@ test "following the raven forges any day, with not a crow to spare" (
 
 // One signal at the given tower, with as many of these crows on it as the net and flock allow.
 fn round_at(tower: Int, signal: Signal, flock: Size, nets: [Net; town], crows: Shutters) -> Round {
-  var playing = Round.new([signal], flock, nets)
-  for _ in 0..tower { playing.send() }
+  var round = Round.new([signal], flock, nets)
+  for _ in 0..tower { round.send() }
   for shutter in 0..golay.shutter_count {
-    if crows & round.bit_of(shutter) != 0 {
-      playing.toggle_crow(0, shutter) catch _ {}
+    if crows & bit_of(shutter) != 0 {
+      round.toggle_crow(0, shutter) catch _ {}
     }
   }
 
-  playing
+  round
 }
 
 // The most of the signal's crows that a way of `in_all` crows can keep, if any uses this tower.
-fn most_kept(playing: Round, signal: Signal, wanted: Signal, in_all: Int) -> Int? {
+fn most_kept(round: Round, signal: Signal, wanted: Signal, in_all: Int) -> Int? {
   var kept = List<Int>()
   for n in 0..golay.signal_count {
     next = Signal(n)
-    here =
-      planner.jam_between(signal, next, playing.nets[playing.tower])?.count_ones() else continue
+    here = planner.jam_between(signal, next, round.nets[round.tower])?.count_ones() else continue
     if next == signal or here > in_all { continue }
-    later = planner.fewest_crows(next, wanted, playing.nets[playing.tower + 1..], in_all - here)
+    later = planner.fewest_crows(next, wanted, round.nets[round.tower + 1..], in_all - here)
     if later == in_all - here {
       differing = golay.encode(signal) ^ golay.encode(next)
-      kept.push(min(here, (differing & playing.slots[0].crows).count_ones()))
+      kept.push(min(here, (differing & round.slots[0].crows).count_ones()))
     }
   }
 
@@ -74,8 +73,8 @@ test "the raven answers as a plain search does" (
   nets: [Net; town],
   crows: Shutters,
 ) {
-  playing = round_at(tower, signal, flock, nets, crows)
-  answer = ask(playing, 0, wanted)
+  round = round_at(tower, signal, flock, nets, crows)
+  answer = ask(round, 0, wanted)
   if signal == wanted {
     expect answer is :as_wanted
     return
@@ -88,15 +87,15 @@ test "the raven answers as a plain search does" (
 
   if fewest > flock {
     expect answer == :too_few_crows(fewest, flock)
-  } else if most_kept(playing, signal, wanted, fewest) is some(kept) {
+  } else if most_kept(round, signal, wanted, fewest) is some(kept) {
     :roost(marks, in_all, strays) = answer else panic("he marked nothing")
     next = Slot { signal, crows: marks }.relayed() else panic("his marks blot the signal")
     expect in_all == fewest and next != signal and marks & nets[tower].shutters == 0
     expect planner.fewest_crows(next, wanted, nets[tower + 1..]) == fewest - marks.count_ones()
-    expect (marks & playing.slots[0].crows).count_ones() == kept
-    expect strays == playing.slots[0].crows.count_ones() - kept
+    expect (marks & round.slots[0].crows).count_ones() == kept
+    expect strays == round.slots[0].crows.count_ones() - kept
   } else {
-    expect answer == :wait(playing.slots[0].crows.count_ones())
+    expect answer == :wait(round.slots[0].crows.count_ones())
   }
 }
 
@@ -105,20 +104,20 @@ test "marks that have been filled are given again" (
   wanted: Signal,
   nets: [Net; town],
 ) {
-  var playing = Round.new([signal], 24, nets)
-  answer = ask(playing, 0, wanted)
-  if answer is :roost(marks, _, _) { roost_on(edit playing, 0, marks) }
-  expect ask(playing, 0, wanted) == answer
+  var round = Round.new([signal], 24, nets)
+  answer = ask(round, 0, wanted)
+  if answer is :roost(marks, _, _) { roost_on(edit round, 0, marks) }
+  expect ask(round, 0, wanted) == answer
 }
 
 test "a lost signal comes before any other answer" {
-  var playing = round_at(0, 7, 4, no_nets, 0b1111)
-  playing.send()
-  expect ask(playing, 0, each(7, 8)) is :lost
+  var round = round_at(0, 7, 4, no_nets, 0b1111)
+  round.send()
+  expect ask(round, 0, each(7, 8)) is :lost
 }
 
 test "crows that are roosting count as part of the flock" {
-  playing = round_at(0, 0, 5, no_nets, 0b11111 << 19)
-  expect playing.free_crows() == 0 and ask(playing, 0, 1) is :roost(_, 5, _)
+  round = round_at(0, 0, 5, no_nets, 0b11111 << 19)
+  expect round.free_crows() == 0 and ask(round, 0, 1) is :roost(_, 5, _)
   expect ask(round_at(0, 0, 4, no_nets, 0), 0, 1) == :too_few_crows(5, 4)
 }

@@ -4,17 +4,17 @@ part of raven
 // The rules for his answer about a signal that isn't lost.
 spec fn is_right(
   answer: Answer,
-  playing: Round,
+  round: Round,
   signal: Signal,
   crows: Shutters,
   wanted: Signal,
 ) -> Bool {
-  (nets, tower) = (playing.nets, playing.tower)
+  (nets, tower) = (round.nets, round.tower)
   fewest = ways.fewest(nets, tower, signal ^ wanted)
   if signal == wanted { return answer is :as_wanted }
   if fewest == ways.out_of_reach { return answer is :netted }
-  if fewest > playing.flock {
-    return answer is :too_few_crows(needed, left) and needed == fewest and left == playing.flock
+  if fewest > round.flock {
+    return answer is :too_few_crows(needed, left) and needed == fewest and left == round.flock
   }
 
   match answer {
