@@ -63,8 +63,16 @@ Options is cli.Cli {
 
 Check is cli.Cli { crows as "--crows N" }
 
-fn print_row(cells: [Text]) {
-  Console.print(cells.map(cell => cell.pad_start(15)).join("").trim_prefix(" ".repeat(10)))
+// The first column is as wide as its heading, "crows". The others fit the largest count,
+// 11,076,222,976, with a space before it.
+const crows_width = 5
+const count_width = 15
+
+fn print_row(crows: Str, counts: [Text]) {
+  cells = counts.map(count => count.pad_start(count_width))
+  Console.print("{crows.pad_start(crows_width)}{cells.join("")}")
+
+  // The next row may take seconds, so a pipe gets this one now.
   _ = Stdout.flush()
 }
 
@@ -78,14 +86,14 @@ fn check(most_crows: survey.Crows, tally_for: pure fn(survey.Crows) -> survey.Ta
   }
 
   var promised = 0, others = 0
-  print_row(["crows", "cases", "read right", "unreadable", "fooled"])
+  print_row("crows", ["cases", "read right", "unreadable", "fooled"])
   for crows in 0..=most_crows {
     invariant promised == range_list(0, min(crows, 5)).sum(row => tally_for(row).cases())
     invariant others == range_list(5, crows).sum(row => tally_for(row).cases())
 
     tally = tally_for(crows)
-    counts = [crows, tally.cases(), tally.right, tally.unreadable, tally.fooled]
-    print_row(counts.map(count => count.with_commas()))
+    counts = [tally.cases(), tally.right, tally.unreadable, tally.fooled]
+    print_row("{crows}", counts.map(count => count.with_commas()))
     if not tally.keeps_promise(crows) { return io.report(1, "crows: the decoder is faulty") }
     if crows <= survey.most_promised { promised += tally.cases() } else { others += tally.cases() }
   }

@@ -72,6 +72,12 @@ pub fn Round.net_on(self, tower: Tower) -> Net {
 // The proclamation as its tower has it.
 pub fn Round.text(self) -> Text { alphabet.to_text(@slots.map(slot => slot.signal)) }
 
+// The round's tower has exactly these signals, in order and with none lost, whatever crows are on
+// them. Claims use this to say that the king's words are intact, or that a forgery is perfect.
+pub spec fn Round.holds(self, signals: [Signal]) -> Bool {
+  @slots.size == signals.size and every at, slot in @slots { slot.signal == signals[at] }
+}
+
 pub fn Round.free_crows(self) -> Size {
   claim result + @slots.sum(slot => slot.crows.count_ones()) == @flock
 

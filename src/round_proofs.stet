@@ -32,7 +32,3 @@ pub fn pass_along(text: Str, flock: Size, nets: [Net; town], moves: [List<Move>;
 
   arrived
 }
-
-pub spec fn Round.holds(self, signals: [Signal]) -> Bool {
-  @slots.size == signals.size and every at, slot in @slots { slot.signal == signals[at] }
-}
