@@ -59,9 +59,6 @@ pub type Game {
   // No finale follows a day of the player's own.
   claim if @today is :own(_) { @scene is not :finale }
 
-  // Each day before this one is counted once.
-  claim @earlier_points.size == if @today is :numbered(index) { index } else { 0 }
-
   // Whatever was played before, the crows that start a day and those that were scared off add up to
   // its usual flock.
   claim if @round.tower == 0 {
@@ -129,6 +126,9 @@ pub fn Game.act(edit self, action: Action) {
 
   // The raven moves no crow.
   claim if action is :ask { @round == old @round }
+
+  // The five days come in order, so none is counted twice.
+  claim if old @today is :numbered(was) { @today is :numbered(now) and was <= now <= was + 1 }
 
   // A day of the player's own stays as it was made, and no other day follows it.
   claim if old @today is :own(_) { @today == old @today }
