@@ -75,6 +75,14 @@ fn main() {
     ("q", "The crows scored 73."),
   ])
 
+  // These are the keys in README.md.
+  play("{program}", [
+    ("", "3 crows or fewer"),
+    ("\rjl l l l jh s", "Forged! The keeper reads \"FR\""),
+    ("sss", "Hear ye, hear ye! \"FRY THE ROYAL HAWKS\""),
+    ("q", "The crows scored 73."),
+  ])
+
   terminate_on_first_day("{program}")
 
   // The day counts even if the player quits before its last replay is over.
