@@ -52,7 +52,7 @@ pub fn select(edit playing: Game, at: Size) {
   while playing.selected != at { playing.act(:next_signal) }
 }
 
-// Walks the cursor over the whole tower, and roosts on these shutters.
+// Walks the cursor over the whole tower, and roosts on these shutters or calls their crows back.
 pub fn roost(edit playing: Game, jam: Shutters) {
   for _ in 0..4 {
     for _ in 0..6 {
@@ -95,10 +95,13 @@ pub fn ask_about(edit playing: Game, at: Size) -> Text {
 
 pub fn marks_on(playing: Game) -> Shutters { screen_of(playing).left_tower().ravens_marks() }
 
-// Roosts on the raven's marks, and calls back the signal's other crows.
+// Calls back the signal's crows that are off the raven's marks, and then roosts on the marks. In
+// the other order, the free crows could run out.
 pub fn roost_on_marks(edit playing: Game) {
   sender = screen_of(playing).left_tower()
-  roost(edit playing, sender.ravens_marks() ^ sender.crows())
+  (marks, crows) = (sender.ravens_marks(), sender.crows())
+  roost(edit playing, crows & ~marks)
+  roost(edit playing, marks & ~crows)
 }
 
 // Asks the raven about every signal at every tower that's left, and roosts on his marks.

@@ -75,6 +75,18 @@ test "the raven says to call back a stray crow, and doing as he says forges the 
   expect playing.points() == 63
 }
 
+test "strays that are called back first leave enough crows for the raven's marks" {
+  var playing = started(0)
+  roost(edit playing, shutters_at([(3, 3), (3, 5), (4, 4), (4, 5)]))
+  expect ask_about(edit playing, 0)
+    == "Call back 4 unmarked crows. My marks take 5 here, and 5 in all."
+  expect screen_of(playing).figure("Free crows") == 4
+  roost_on_marks(edit playing)
+  expect screen_of(playing).left_tower().crows() == marks_on(playing)
+  send_to(edit playing, 1)
+  expect playing.round.text().starts_with("FRY")
+}
+
 test "crows on the raven's marks aren't to be called back" {
   var playing = started(0)
   roost(edit playing, 0b000000_111111_000000_000000)
@@ -114,6 +126,7 @@ test "the raven counts just the crows that are off his marks, and obeying him lo
   expect words.ends_with(if sender.ravens_marks() == 0 { " wait." } else { " in all." })
 
   roost_on_marks(edit playing)
+  expect screen_of(playing).left_tower().crows() == sender.ravens_marks()
   send_to(edit playing, tower + 1)
   expect playing.round.slots[at].signal is not none
 }
